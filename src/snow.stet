@@ -1,0 +1,148 @@
+// The snow on one slope: a stack of layers, which each day's weather adds to and changes.
+//
+// A layer's bond says how well it holds the snow above it, in tenths of a tap of the column test.
+// New weight weakens every bond under it, and quiet days heal them. Powder heals in a few days, but
+// sugar heals slowly and never fully, so each storm can wake it again.
+import ./calendar { Day }
+import ./weather { SlopeWeather }
+
+pub const bond_per_tap = 10
+const full_bond = 160
+
+// `fresh` is a new layer's bond, `healing` is what it gains in a day, and `strain` is what it loses
+// under 10 cm of new snow.
+pub table Grain | title: Str  | fresh: Int | healing: Int | strain: Int {
+  powder        | "powder"    | 80         | 20           | 22
+  settled       | "settled"   | full_bond  | 20           | 8
+  wind_slab     | "wind slab" | 120        | 15           | 12
+  crust         | "crust"     | 90         | 12           | 20
+  sugar         | "sugar"     | 70         | 6            | 20
+}
+
+pub type Depth = Size where it >= 1
+
+// The weather from `first_day` to `last_day` made this layer. Its depth is in cm.
+pub data Layer { grain: Grain, depth: Depth, bond: Size, first_day: Day, last_day: Day }
+
+// The layers are in order from the ground up.
+pub data Snowpack { layers: List<Layer> = [] }
+
+// A drift of this many cm packs into a slab.
+const slab_drift = 4
+
+// Snow that's this deep, in cm, passes on half of the strain of a new load.
+const cushion = 100
+
+// Each night of frost leaves sugar weaker for good, up to a point.
+fn Layer.best_bond(self) -> Int {
+  if @grain is not :sugar { return full_bond }
+  max(full_bond - 10 * @days(), 95)
+}
+
+pub fn Layer.days(self) -> Int { @last_day - @first_day + 1 }
+
+// Whether two layers, which may be on different slopes, came from the same weather.
+pub fn Layer.matches(self, other: Layer) -> Bool {
+  @grain == other.grain and @first_day <= other.last_day and other.first_day <= @last_day
+}
+
+// A layer that has healed and aged becomes ordinary settled snow.
+fn Layer.has_settled(self, today: Day) -> Bool {
+  age = today - @last_day
+  match @grain {
+    :powder => age >= 4 and @bond >= 120
+    :settled => true
+    :wind_slab => age >= 8 and @bond >= 120
+    :crust => age >= 21 and @bond >= 120
+    :sugar => age >= 14 and @bond >= 130
+  }
+}
+
+fn Layer.age(edit self, today: Day, is_buried: Bool) {
+  if is_buried { @bond = min(@bond + @grain.healing, @best_bond()) }
+  if @grain is :powder { @depth -= @depth / 8 }
+  if @has_settled(today) { @grain = :settled }
+}
+
+pub fn Snowpack.depth(self) -> Int { @layers.sum(layer => layer.depth) }
+
+// How many cm of snow lie on top of a layer.
+pub fn Snowpack.depth_above(self, at: Size) -> Int {
+  require at < @layers.size
+
+  @layers[at + 1..].sum(layer => layer.depth)
+}
+
+// The day on which the snow that now covers a layer began to arrive.
+pub fn Snowpack.buried_on(self, at: Size) -> Day? { @layers.get(at + 1)?.first_day }
+
+// Applies the 24 hours that end at dawn on `today`.
+pub fn Snowpack.weather(edit self, today: Day, got: SlopeWeather) {
+  @age(today)
+  @load(got.rain)
+  @snow_and_blow(today, got.snow, got.drift)
+  match got.surface {
+    :unchanged => {}
+    :melts => @coat(:crust, today)
+    :frosts => @coat(:sugar, today)
+  }
+}
+
+// Neighbors that have both settled become one layer, which keeps a pit short enough to read.
+fn Snowpack.age(edit self, today: Day) {
+  var aged = List<Layer>()
+  for at, before in @layers {
+    var layer = before
+    layer.age(today, is_buried: at + 1 < @layers.size)
+    if aged.last() is some(below) and below.grain is :settled and layer.grain is :settled {
+      layer = Layer { ..layer, depth: below.depth + layer.depth, first_day: below.first_day }
+      _ = aged.pop()
+    }
+
+    aged.push(layer)
+  }
+
+  @layers = aged
+}
+
+// Weakens every bond under this many cm of new snow.
+fn Snowpack.load(edit self, weight: Size) {
+  for at in 0..@layers.size {
+    felt = weight * @layers[at].grain.strain * cushion / (cushion + @depth_above(at)) / 10
+    @layers[at].bond = max(@layers[at].bond - felt, 0)
+  }
+}
+
+// The wind can only move snow that's falling or lying loose.
+fn Snowpack.snow_and_blow(edit self, today: Day, snow: Size, drift: Int) {
+  loose = if @layers.last() is some(top) and top.grain is :powder { top.depth } else { 0 }
+  moved = min(drift.abs(), snow + loose)
+  if drift < 0 and moved > snow {
+    @scour(moved - snow)
+  } else if drift < 0 {
+    @lay(:powder, snow - moved, today)
+  } else {
+    @lay(if moved >= slab_drift { :wind_slab } else { :powder }, snow + moved, today)
+  }
+}
+
+fn Snowpack.scour(edit self, depth: Size) {
+  top = @layers.pop() else panic("only snow that's there is scoured")
+  if top.depth > depth { @layers.push(Layer { ..top, depth: top.depth - depth }) }
+}
+
+fn Snowpack.lay(edit self, grain: Grain, depth: Size, today: Day) {
+  if depth == 0 { return }
+  @load(if grain is :wind_slab { depth * 5 / 4 } else { depth })
+  @layers.push(Layer { grain, depth, bond: grain.fresh, first_day: today, last_day: today })
+}
+
+// Sun, rain and frost each leave a thin layer, which thickens for as long as their weather lasts.
+fn Snowpack.coat(edit self, grain: Grain, today: Day) {
+  if edit @layers.last() is some(top) and top.grain == grain {
+    top.depth += 1
+    top.last_day = today
+  } else {
+    @layers.push(Layer { grain, depth: 1, bond: grain.fresh, first_day: today, last_day: today })
+  }
+}
