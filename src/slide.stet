@@ -1,0 +1,91 @@
+// Avalanches. The day gives each slope a jolt, which is measured in taps of the column test, and
+// the slope slides if its column would have popped by then.
+import ./calendar { Day }
+import ./mountain { Pitch, Slope }
+import ./pit { Break }
+import ./snow { Layer, Snowpack }
+
+// No day is harder on a slope than the last tap from the elbow.
+pub const worst_jolt = 8
+
+// What nobody can know at dawn, such as where a skier will fall.
+pub const worst_luck = 5
+pub type Luck = Int where 0 <= it <= worst_luck
+
+pub type Traffic = closed | ordinary | busy
+
+table pitch_jolt(pitch: Pitch) -> Int {
+  :mellow => 0
+  :steep  => 1
+  :sheer  => 2
+}
+
+table traffic_jolt(traffic: Traffic) -> Int {
+  :closed   => -3
+  :ordinary => 0
+  :busy     => 1
+}
+
+pub fn jolt(slope: Slope, traffic: Traffic, luck: Luck) -> Int {
+  claim result <= worst_jolt
+
+  pitch_jolt(slope.pitch) + traffic_jolt(traffic) + luck
+}
+
+// A slide's size goes by the depth of its slab, in cm.
+pub table Severity | title: Str | least_depth: Int {
+  small            | "small"    | 0
+  large            | "large"    | 45
+  huge             | "huge"     | 90
+}
+
+// `column` is the slope's snow at dawn, before it slid.
+pub type Slide {
+  pub readonly slope: Slope,
+  pub readonly day: Day,
+  pub readonly was_open: Bool,
+  pub readonly column: Snowpack,
+  pub readonly failure: Break,
+}
+  // The layer that failed is one that a pit in this column pops on, from the wrist or the elbow.
+  claim pit.break_at(@column, @failure.layer) == @failure
+  claim @failure.pops and @failure.tap <= worst_jolt
+
+// Returns the slide, if this is a day on which the slope has one.
+pub fn release(slope: Slope, day: Day, column: Snowpack, traffic: Traffic, luck: Luck) -> Slide? {
+  claim (result is none) == (pit.first_pop(column, jolt(slope, traffic, luck)) is none)
+  claim if result is some(slide) {
+    slide.slope == slope
+      and slide.day == day
+      and slide.column == column
+      and slide.was_open == (traffic is not :closed)
+  }
+
+  failure = try pit.first_pop(column, jolt(slope, traffic, luck))
+  Slide { slope, day, was_open: traffic is not :closed, column, failure }
+}
+
+// Closing a run never causes a slide.
+pub proof fn closing_is_safer(
+  slope: Slope,
+  day: Day,
+  column: Snowpack,
+  traffic: Traffic,
+  luck: Luck,
+) {
+  claim if release(slope, day, column, :closed, luck) is not none {
+    release(slope, day, column, traffic, luck) is not none
+  }
+}
+
+pub fn Slide.layer(self) -> Layer { @column.layers[@failure.layer] }
+
+pub fn Slide.depth(self) -> Int { @column.depth_above(@failure.layer) }
+
+pub fn Slide.severity(self) -> Severity {
+  if @depth() >= Severity.huge.least_depth { return :huge }
+  if @depth() >= Severity.large.least_depth { :large } else { :small }
+}
+
+// The slide takes the failed layer with it, and everything above.
+pub fn Slide.snow_left(self) -> Snowpack { Snowpack { layers: @column.layers[..@failure.layer] } }
