@@ -1,24 +1,54 @@
 // A season on patrol: each dawn's pits and decisions, and what the day makes of them. The player
 // learns about the snow only from pits and slides, so the snow itself is private.
+import random
 import ./calendar { Day }
 import ./mountain { Slope, slope_count }
 import ./pit { Pit }
+import ./slide { Luck, Severity, Slide, Traffic }
 import ./snow { Snowpack }
 import ./weather { Weather }
 
 pub const pits_per_morning = 3
+
+// A slide on an open run counts against the patrol leader, whose career ends at three strikes.
+pub const max_strikes = 3
+
+pub table strikes_for(severity: Severity) -> Int {
+  :small => 1
+  :large => 2
+  :huge  => 3
+}
+
+// This many cm of new snow bring a crowd on any day of the week.
+const powder_day = 20
+
+// Decisions are made at dawn. By evening the day's slides and takings are known.
+pub type Phase = dawn | evening
 
 pub type Season {
   pub readonly seed: Int,
   pub readonly day: Day,
   winter: List<Weather>,
   snow: [Snowpack; slope_count],
-  pub readonly pits: List<Pit> = [],  // This morning's.
+  pub readonly phase: Phase = :dawn,
+  pub readonly open: [Bool; slope_count] = [true; slope_count],
+  pub readonly pits: List<Pit> = [],      // Today's.
+  pub readonly slides: List<Slide> = [],  // Today's.
+  pub readonly past_pits: List<Pit> = [],
+  pub readonly past_slides: List<Slide> = [],
+  pub readonly income: Int = 0,
+  pub readonly full_income: Int = 0,  // What the runs would have earned with no closures or slides.
+  pub readonly strikes: Int = 0,
 }
   // There's time for only three pits.
   claim @pits.size <= 3
   // A pit shows its slope's real snow.
   claim every dug in @pits { dug.column == @snow[Int(dug.slope)] }
+  // A slide comes from that same snow, and on a run that was open only if the player left it open.
+  claim every slid in @slides {
+    slid.column == @snow[Int(slid.slope)] and slid.was_open == @open[Int(slid.slope)]
+  }
+  claim if @phase is :dawn { @slides.is_empty() }
 
 // Starts at dawn on opening day, with the snow that the autumn left.
 pub fn Season.new(seed: Int) -> Season {
@@ -42,6 +72,7 @@ pub fn Season.pit_on(self, slope: Slope) -> read Pit? {
 
 // Returns whether the slope now has a pit. Going back to one that's already dug takes no time.
 pub fn Season.dig(edit self, slope: Slope) -> Bool {
+  require @phase is :dawn
   claim result == @pits.any(dug => dug.slope == slope)
   claim if (old @pits).size < 3 { result }
 
@@ -52,5 +83,96 @@ pub fn Season.dig(edit self, slope: Slope) -> Bool {
 }
 
 pub fn Season.tap(edit self, slope: Slope) {
+  require @phase is :dawn
+
   if @pits.find_where(dug => dug.slope == slope) is some(at) { @pits[at].tap() }
+}
+
+pub fn Season.is_open(self, slope: Slope) -> Bool { @open[Int(slope)] }
+
+// A run stays as it's set from one morning to the next.
+pub fn Season.set_open(edit self, slope: Slope, is_open: Bool) {
+  require @phase is :dawn
+
+  @open[Int(slope)] = is_open
+}
+
+pub fn Season.is_busy(self) -> Bool {
+  today = @winter[@day]
+  calendar.is_busy(@day) or (today.snowfall >= powder_day and not today.is_rain())
+}
+
+// What a run earns today, if it's open and doesn't slide.
+pub fn Season.takings(self, slope: Slope) -> Int {
+  slope.takings * if @is_busy() { 2 } else { 1 }
+}
+
+pub fn Season.slide_on(self, slope: Slope) -> read Slide? {
+  @slides.first_where(slid => slid.slope == slope)
+}
+
+// Luck depends only on the seed, so a replayed winter rewards the same decisions.
+fn Season.luck(self, slope: Slope) -> Luck {
+  var rng = random.stream(@seed, @day * slope_count + Int(slope))
+  rng.between(0, slide.worst_luck)
+}
+
+fn Season.release(self, slope: Slope, is_open: Bool) -> Slide? {
+  traffic: Traffic = if not is_open { :closed } else if @is_busy() { :busy } else { :ordinary }
+  slide.release(slope, @day, @snow[Int(slope)], traffic, @luck(slope))
+}
+
+// Plays out the day.
+pub fn Season.start_lifts(edit self) {
+  require @phase is :dawn
+  claim @open == old @open
+
+  // Strikes come from slides on open runs, and from nothing else.
+  claim (@strikes > old @strikes) == @slides.any(slid => @open[Int(slid.slope)])
+
+  // Closing everything earns nothing.
+  claim if every slope: Slope { not @open[Int(slope)] } { @income == old @income }
+
+  @phase = :evening
+  for slope in Slope.all { @run(slope) }
+}
+
+fn Season.run(edit self, slope: Slope) {
+  require @phase is :evening
+
+  // A closed run earns nothing and risks nothing.
+  claim if not @open[Int(slope)] { @income == old @income and @strikes == old @strikes }
+
+  @full_income += @takings(slope)
+  if @release(slope, @is_open(slope)) is some(slid) {
+    if slid.was_open { @strikes += strikes_for(slid.severity()) }
+    @slides.push(slid)
+  } else if @is_open(slope) {
+    @income += @takings(slope)
+  }
+}
+
+pub fn Season.is_career_over(self) -> Bool { @strikes >= max_strikes }
+
+pub fn Season.is_over(self) -> Bool {
+  @phase is :evening and (@is_career_over() or @day == calendar.closing_day)
+}
+
+// Moves on to the next dawn, by way of the day's slides and the night's weather.
+pub fn Season.sleep(edit self) {
+  require @phase is :evening and not @is_over()
+  claim @day == old @day + 1 and @pits.is_empty()
+  claim @strikes == old @strikes and @income == old @income
+
+  var packs = @snow
+  for slid in @slides { packs[Int(slid.slope)] = slid.snow_left() }
+
+  tomorrow = @day + 1
+  for slope in Slope.all {
+    packs[Int(slope)].weather(tomorrow, @winter[tomorrow].on(slope))
+  }
+
+  @past_pits.append(replace(edit @pits, []))
+  @past_slides.append(replace(edit @slides, []))
+  (@day, @phase, @snow) = (tomorrow, :dawn, packs)
 }

@@ -1,3 +1,5 @@
+import ./samples { column_of }
+
 test "the log stops at this morning" {
   season = Season.new(1)
   expect season.log() == weather.winter(1)[..calendar.opening_day + 1]
@@ -17,4 +19,64 @@ test "a tap goes to that slope's pit, if it has one" {
   season.tap(:solarium)
   season.tap(:gale_ridge)
   expect season.pits.map(dug => dug.taps) == [0, 1]
+}
+
+fn Season.set_all(edit self, is_open: Bool) {
+  for slope in Slope.all { @set_open(slope, is_open) }
+}
+
+// Opening day, with solid snow everywhere but Icebox, which has this much slab on rotten sugar.
+fn with_trap(depth: Int) -> Season {
+  var packs = [column_of([(:settled, 80, 13)]); slope_count]
+  packs[Int(Slope.icebox)] =
+    column_of([(:settled, 30, 13), (:sugar, 5, 1), (:wind_slab, depth, 13)])
+  Season { seed: 1, day: calendar.opening_day, winter: List.filled(84, Weather {}), snow: packs }
+}
+
+test "a slide on an open run costs its takings, and strikes by its size" {
+  (depth, strikes) = each((30, 1), (60, 2), (100, 3))
+  var season = with_trap(depth)
+  season.start_lifts()
+  expect season.slides.map(slid => slid.slope) == [:icebox]
+  expect season.income == 18_000 and season.full_income == 20_000
+  expect season.strikes == strikes and season.is_over() == (strikes == 3)
+}
+
+test "closing that run costs only its takings" {
+  var season = with_trap(100)
+  season.set_open(:icebox, false)
+  season.start_lifts()
+  expect season.income == 18_000 and season.strikes == 0 and not season.is_over()
+}
+
+test "the next morning has fresh pits, and the snow that the slide left" {
+  var season = with_trap(30)
+  expect season.dig(:icebox)
+  season.start_lifts()
+  season.sleep()
+  expect season.pits_left() == 3 and season.past_pits.size == 1 and season.past_slides.size == 1
+  expect season.dig(:icebox) and season.pits[0].column.depth() == 30
+}
+
+test "a weekend or a powder day doubles the takings, and rain doesn't" {
+  var season = with_trap(30)
+  expect season.takings(:icebox) == 2000
+  season.winter[season.day] = Weather { snowfall: 20 }
+  expect season.takings(:icebox) == 4000
+  season.winter[season.day] = Weather { snowfall: 20, temperature: 2 }
+  expect season.takings(:icebox) == 2000
+  season.day += 5
+  expect season.takings(:icebox) == 4000
+}
+
+test "a mountain that never opens reaches February with no strikes and no income" (seed: Int) {
+  var season = Season.new(seed)
+  season.set_all(false)
+  season.start_lifts()
+  while not season.is_over() {
+    season.sleep()
+    season.start_lifts()
+  }
+
+  expect season.day == calendar.closing_day and season.strikes == 0 and season.income == 0
 }
