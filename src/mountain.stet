@@ -31,10 +31,10 @@ pub table Slope | title: Str     | aspect: Compass | height: Int | pitch: Pitch 
   raven_chute   | "Raven Chute"  | :north          | 2800        | :sheer       | 3000
   icebox        | "Icebox"       | :north          | 2400        | :steep       | 2000
   cornice_bowl  | "Cornice Bowl" | :northeast      | 2800        | :steep       | 4000
-  larch_glades  | "Larch Glades" | :east           | 2500        | :mellow      | 2000
-  sunrise_face  | "Sunrise Face" | :southeast      | 2700        | :sheer       | 3000
-  solarium      | "Solarium"     | :south          | 2400        | :mellow      | 1000
-  last_light    | "Last Light"   | :southwest      | 2400        | :steep       | 1000
+  larch_glades  | "Larch Glades" | :east           | 2600        | :steep       | 2000
+  sunrise_face  | "Sunrise Face" | :southeast      | 2700        | :steep       | 3000
+  solarium      | "Solarium"     | :south          | 2600        | :steep       | 1000
+  last_light    | "Last Light"   | :southwest      | 2500        | :steep       | 1000
   gale_ridge    | "Gale Ridge"   | :west           | 2700        | :sheer       | 3000
   owl_woods     | "Owl Woods"    | :northwest      | 2400        | :mellow      | 1000
 }

@@ -10,13 +10,13 @@ import ./weather { Weather }
 
 pub const pits_per_morning = 3
 
-// A slide on an open run counts against the patrol leader, whose career ends at three strikes.
-pub const max_strikes = 3
+// A slide on an open run counts against the patrol leader, whose career ends at five strikes.
+pub const max_strikes = 5
 
 pub table strikes_for(severity: Severity) -> Int {
   :small => 1
   :large => 2
-  :huge  => 3
+  :huge  => 5
 }
 
 // This many cm of new snow bring a crowd on any day of the week.
@@ -111,10 +111,11 @@ pub fn Season.slide_on(self, slope: Slope) -> read Slide? {
   @slides.first_where(slid => slid.slope == slope)
 }
 
-// Luck depends only on the seed, so a replayed winter rewards the same decisions.
+// Luck depends only on the seed, so a replayed winter rewards the same decisions. It's the lower of
+// two rolls, so the worst luck is rare.
 fn Season.luck(self, slope: Slope) -> Luck {
   var rng = random.stream(@seed, @day * slope_count + Int(slope))
-  rng.between(0, slide.worst_luck)
+  min(rng.between(0, slide.worst_luck), rng.between(0, slide.worst_luck))
 }
 
 fn Season.release(self, slope: Slope, is_open: Bool) -> Slide? {

@@ -34,16 +34,16 @@ fn with_trap(depth: Int) -> Season {
 }
 
 test "a slide on an open run costs its takings, and strikes by its size" {
-  (depth, strikes) = each((30, 1), (60, 2), (100, 3))
+  (depth, strikes) = each((30, 1), (60, 2), (120, 5))
   var season = with_trap(depth)
   season.start_lifts()
   expect season.slides.map(slid => slid.slope) == [:icebox]
   expect season.income == 18_000 and season.full_income == 20_000
-  expect season.strikes == strikes and season.is_over() == (strikes == 3)
+  expect season.strikes == strikes and season.is_over() == (strikes == 5)
 }
 
 test "closing that run costs only its takings" {
-  var season = with_trap(100)
+  var season = with_trap(120)
   season.set_open(:icebox, false)
   season.start_lifts()
   expect season.income == 18_000 and season.strikes == 0 and not season.is_over()

@@ -35,8 +35,8 @@ pub fn jolt(slope: Slope, traffic: Traffic, luck: Luck) -> Int {
 // A slide's size goes by the depth of its slab, in cm.
 pub table Severity | title: Str | least_depth: Int {
   small            | "small"    | 0
-  large            | "large"    | 45
-  huge             | "huge"     | 90
+  large            | "large"    | 60
+  huge             | "huge"     | 120
 }
 
 // `column` is the slope's snow at dawn, before it slid.

@@ -30,7 +30,7 @@ test "a weak layer with no slab on it doesn't slide" {
 }
 
 test "a deeper slab is a bigger slide" {
-  sizes = [44, 45, 89, 90].filter_map(depth => {
+  sizes = [59, 60, 119, 120].filter_map(depth => {
     release(:icebox, 0, sugar_under(depth, 1), :busy, 0).map(slide => slide.severity())
   })
 

@@ -9,14 +9,14 @@ import ./weather { SlopeWeather }
 pub const bond_per_tap = 10
 const full_bond = 160
 
-// `fresh` is a new layer's bond, `healing` is what it gains in a day, and `strain` is what it loses
-// under 10 cm of new snow.
+// `fresh` is a new layer's bond, `healing` is what it gains in a day, and `strain` is how hard
+// each cm of new snow works on it. A strain of 1,000 halves a bond.
 pub table Grain | title: Str  | fresh: Int | healing: Int | strain: Int {
-  powder        | "powder"    | 80         | 20           | 22
+  powder        | "powder"    | 70         | 28           | 55
   settled       | "settled"   | full_bond  | 20           | 8
   wind_slab     | "wind slab" | 120        | 15           | 12
-  crust         | "crust"     | 90         | 12           | 20
-  sugar         | "sugar"     | 70         | 6            | 20
+  crust         | "crust"     | 75         | 15           | 45
+  sugar         | "sugar"     | 100        | 11           | 55
 }
 
 pub type Depth = Size where it >= 1
@@ -30,13 +30,19 @@ pub data Snowpack { layers: List<Layer> = [] }
 // A drift of this many cm packs into a slab.
 const slab_drift = 4
 
+// Powder sinks for this many days after it falls.
+const settling_days = 4
+
+// The snow adjusts to this many cm of new snow a day, with no strain.
+const harmless_load = 7
+
 // Snow that's this deep, in cm, passes on half of the strain of a new load.
 const cushion = 100
 
 // Each night of frost leaves sugar weaker for good, up to a point.
 fn Layer.best_bond(self) -> Int {
   if @grain is not :sugar { return full_bond }
-  max(full_bond - 10 * @days(), 95)
+  max(full_bond - 8 * @days(), 105)
 }
 
 pub fn Layer.days(self) -> Int { @last_day - @first_day + 1 }
@@ -50,7 +56,7 @@ pub fn Layer.matches(self, other: Layer) -> Bool {
 fn Layer.has_settled(self, today: Day) -> Bool {
   age = today - @last_day
   match @grain {
-    :powder => age >= 4 and @bond >= 120
+    :powder => age >= settling_days and @bond >= 120
     :settled => true
     :wind_slab => age >= 8 and @bond >= 120
     :crust => age >= 21 and @bond >= 120
@@ -60,7 +66,8 @@ fn Layer.has_settled(self, today: Day) -> Bool {
 
 fn Layer.age(edit self, today: Day, is_buried: Bool) {
   if is_buried { @bond = min(@bond + @grain.healing, @best_bond()) }
-  if @grain is :powder { @depth -= @depth / 8 }
+  if @grain is :powder and today - @last_day <= settling_days { @depth -= @depth / 8 }
+  if @grain is :settled { @depth -= @depth / 40 }
   if @has_settled(today) { @grain = :settled }
 }
 
@@ -107,13 +114,14 @@ fn Snowpack.age(edit self, today: Day) {
 
 // Weakens every bond under this many cm of new snow.
 fn Snowpack.load(edit self, weight: Size) {
+  excess = max(weight - harmless_load, 0)
   for at in 0..@layers.size {
-    felt = weight * @layers[at].grain.strain * cushion / (cushion + @depth_above(at)) / 10
-    @layers[at].bond = max(@layers[at].bond - felt, 0)
+    strain = excess * @layers[at].grain.strain * cushion / (cushion + @depth_above(at))
+    @layers[at].bond = @layers[at].bond * 1000 / (1000 + strain)
   }
 }
 
-// The wind can only move snow that's falling or lying loose.
+// The wind can only move snow that's falling or lying loose, and packs what it brings.
 fn Snowpack.snow_and_blow(edit self, today: Day, snow: Size, drift: Int) {
   loose = if @layers.last() is some(top) and top.grain is :powder { top.depth } else { 0 }
   moved = min(drift.abs(), snow + loose)
@@ -121,8 +129,10 @@ fn Snowpack.snow_and_blow(edit self, today: Day, snow: Size, drift: Int) {
     @scour(moved - snow)
   } else if drift < 0 {
     @lay(:powder, snow - moved, today)
+  } else if moved >= slab_drift {
+    @lay(:wind_slab, (snow + moved) * 3 / 4, today)
   } else {
-    @lay(if moved >= slab_drift { :wind_slab } else { :powder }, snow + moved, today)
+    @lay(:powder, snow + moved, today)
   }
 }
 
@@ -133,7 +143,7 @@ fn Snowpack.scour(edit self, depth: Size) {
 
 fn Snowpack.lay(edit self, grain: Grain, depth: Size, today: Day) {
   if depth == 0 { return }
-  @load(if grain is :wind_slab { depth * 5 / 4 } else { depth })
+  @load(if grain is :wind_slab { depth * 3 / 2 } else { depth })
   @layers.push(Layer { grain, depth, bond: grain.fresh, first_day: today, last_day: today })
 }
 

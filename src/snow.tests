@@ -26,7 +26,7 @@ test "each kind of weather leaves its own layer, in order" {
   expect grains(pack) == [:settled, :crust, :sugar, :wind_slab]  // The powder is four days old.
   expect pack.layers[2].first_day == 2 and pack.layers[2].last_day == 3
   expect pack.buried_on(2) == 4 and pack.buried_on(3) is none
-  expect pack.depth_above(1) == 12
+  expect pack.depth_above(1) == 9
 }
 
 test "the wind moves only loose snow" {
@@ -40,7 +40,7 @@ test "the wind moves only loose snow" {
 
 test "rain weakens what it falls on, and leaves a crust" {
   pack = after([snowfall(20), SlopeWeather { rain: 10, surface: :melts }])
-  expect grains(pack) == [:powder, :crust] and pack.layers[0].bond == 58
+  expect grains(pack) == [:powder, :crust] and pack.layers[0].bond == 60
 }
 
 test "a storm's powder settles into one layer within a week" {
@@ -49,10 +49,14 @@ test "a storm's powder settles into one layer within a week" {
   expect pack.layers[0].first_day == 0 and pack.layers[0].last_day == 1
 }
 
+test "powder that's left on the surface stops sinking" {
+  expect after([snowfall(30)] + List.filled(30, quiet)).depth() == 19
+}
+
 test "sugar from a long frost stays weak for months, and a new storm wakes it" {
   early = List.filled(7, frost) + [snowfall(30)] + List.filled(60, quiet)
-  expect after(early).layers[0].grain == :sugar and after(early).layers[0].bond == 95
-  expect after(early + [snowfall(30)]).layers[0].bond < 50
+  expect after(early).layers[0].grain == :sugar and after(early).layers[0].bond == 105
+  expect after(early + [snowfall(30)]).layers[0].bond == 50
 }
 
 test "sugar from one night heals" {

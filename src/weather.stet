@@ -36,7 +36,7 @@ pub const drifting_wind = 25
 pub fn Weather.is_rain(self) -> Bool { @snowfall > 0 and @temperature >= rain_temperature }
 
 // What a slope gets of the wind's snow, by how many eighths of a turn it faces away from the wind.
-const drift_percent = [-60, -40, 20, 80, 100]
+const drift_percent = [-50, -25, 25, 75, 100]
 
 // Higher slopes are colder, snowier and windier. The wind strips those that face it and loads those
 // that face away, and the sun warms those that face south.
@@ -67,7 +67,7 @@ table Spell  | shortest: Int | longest: Int {
   storm      | 2             | 3
   flurries   | 1             | 3
   gale       | 1             | 2
-  sunshine   | 2             | 3
+  sunshine   | 2             | 4
   cold_snap  | 2             | 5
   big_freeze | 6             | 8
   thaw       | 1             | 1
@@ -79,9 +79,9 @@ const first_spells: List<Spell> = [:storm, :sunshine, :storm, :flurries, :big_fr
 // A spell that's listed twice is twice as likely.
 table next_spells(spell: Spell) -> List<Spell> {
   :storm                    => [:gale, :sunshine, :sunshine, :cold_snap, :cold_snap, :flurries]
-  :flurries                 => [:storm, :storm, :storm, :gale, :cold_snap]
+  :flurries                 => [:storm, :storm, :gale, :sunshine, :cold_snap]
   :gale                     => [:storm, :sunshine, :cold_snap, :flurries]
-  :sunshine                 => [:storm, :storm, :flurries, :thaw]
+  :sunshine                 => [:storm, :storm, :flurries, :flurries, :thaw]
   :cold_snap or :big_freeze => [:storm, :storm, :flurries]
   :thaw                     => [:storm, :cold_snap]
 }
@@ -103,12 +103,12 @@ fn pick<T: Copy>(edit rng: Rng, choices: [T]) -> T { choices[rng.below(choices.s
 data Climate { snowfall: (Int, Int) = (0, 0), temperature: (Int, Int), wind: (Int, Int) }
 
 table climate(spell: Spell) -> Climate {
-  :storm      => Climate { snowfall: (8, 26), temperature: (-9, -2), wind: (10, 55) }
+  :storm      => Climate { snowfall: (6, 22), temperature: (-9, -2), wind: (15, 60) }
   :flurries   => Climate { snowfall: (0, 6), temperature: (-10, -3), wind: (5, 25) }
   :gale       => Climate { snowfall: (0, 3), temperature: (-11, -4), wind: (50, 75) }
   :sunshine   => Climate { temperature: (-5, -1), wind: (0, 15) }
-  :cold_snap  => Climate { temperature: (-15, -9), wind: (0, 15) }
-  :big_freeze => Climate { temperature: (-18, -12), wind: (0, 10) }
+  :cold_snap  => Climate { temperature: (-13, -8), wind: (0, 15) }
+  :big_freeze => Climate { temperature: (-16, -11), wind: (0, 10) }
   :thaw       => Climate { snowfall: (6, 14), temperature: (1, 3), wind: (15, 35) }
 }
 

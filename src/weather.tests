@@ -1,7 +1,7 @@
 test "a west wind strips the west side and loads the east" {
   gale = Weather { wind: 65, wind_from: :west }
-  expect gale.on(:gale_ridge).drift == -14
-  expect gale.on(:larch_glades).drift == 21
+  expect gale.on(:gale_ridge).drift == -12
+  expect gale.on(:larch_glades).drift == 23
   expect Weather { wind: drifting_wind }.on(:icebox).drift == 0
 }
 
