@@ -1,0 +1,33 @@
+// What each key does.
+import extra/term_ui as ui
+import ./app { App }
+import ./mountain { Slope }
+
+fn typed(char: Char) -> Bool { ui.is_pressed(:char(char)) }
+
+pub fn handle(edit state: App) {
+  choose_slope(edit state)
+  open_or_close(edit state)
+  if typed('q') { ui.quit() }
+}
+
+fn choose_slope(edit state: App) {
+  for at, digit in "123456789".char_list() {
+    if typed(digit) { state.select(Slope.all[at]) }
+  }
+
+  if ui.is_pressed(:right) or ui.is_pressed(:tab) { state.select_next(1) }
+  if ui.is_pressed(:left) { state.select_next(-1) }
+}
+
+fn open_or_close(edit state: App) {
+  if typed('o') { state.set_open(true) }
+  if typed('c') { state.set_open(false) }
+  if typed('O') { state.set_all_open(true) }
+  if typed('C') { state.set_all_open(false) }
+}
+
+// The keys to list at the foot of the screen, each with what it does.
+pub fn hints() -> List<(Str, Str)> {
+  [("1-9", "slope"), ("o", "open"), ("c", "close"), ("q", "quit")]
+}

@@ -1,0 +1,108 @@
+// The trail map: the mountain, its runs and a sign for each.
+import extra/tui { Frame, Run, Style }
+import ./mountain { Slope }
+import ./paint
+import ./season { Season }
+import ./terrain { Point }
+
+// A run heads away from the summit on `bearing`, from `top` to `foot`. Its sign is centered at
+// `sign`.
+data Trail { bearing: F64, top: F64, foot: F64, sign: (F64, F64) }
+
+table trail(slope: Slope) -> Trail {
+  :raven_chute  => Trail { bearing: 348.0, top: 0.1, foot: 0.5, sign: (-0.14, -0.58) }
+  :icebox       => Trail { bearing: 18.0, top: 0.48, foot: 0.86, sign: (0.24, -0.92) }
+  :cornice_bowl => Trail { bearing: 52.0, top: 0.12, foot: 0.66, sign: (0.68, -0.52) }
+  :larch_glades => Trail { bearing: 92.0, top: 0.34, foot: 0.86, sign: (0.72, 0.22) }
+  :sunrise_face => Trail { bearing: 140.0, top: 0.22, foot: 0.74, sign: (0.6, 0.68) }
+  :solarium     => Trail { bearing: 180.0, top: 0.34, foot: 0.8, sign: (0.0, 0.92) }
+  :last_light   => Trail { bearing: 222.0, top: 0.4, foot: 0.86, sign: (-0.64, 0.76) }
+  :gale_ridge   => Trail { bearing: 268.0, top: 0.22, foot: 0.8, sign: (-0.7, 0.22) }
+  :owl_woods    => Trail { bearing: 305.0, top: 0.5, foot: 0.96, sign: (-0.72, -0.76) }
+}
+
+// `progress` runs from 0 at the top of the run to 1 at its foot.
+fn Trail.point(self, progress: F64) -> Point {
+  distance = @top + (@foot - @top) * progress
+  terrain.from_summit(@bearing + 1.4 * (progress * 7.0).sin() / distance, distance)
+}
+
+fn cell_of(frame: Frame, at: Point) -> (Int, Int) {
+  (
+    ((at.x + 1.0) / 2.0 * F64(frame.columns)).to_int_clamped(0, frame.columns),
+    ((at.y + 1.0) / 2.0 * F64(frame.rows)).to_int_clamped(0, frame.rows),
+  )
+}
+
+fn center_of(frame: Frame, column: Int, row: Int) -> Point {
+  Point {
+    x: (F64(column) + 0.5) / F64(frame.columns) * 2.0 - 1.0,
+    y: (F64(row) + 0.5) / F64(frame.rows) * 2.0 - 1.0,
+  }
+}
+
+fn mark(edit frame: Frame, at: Point, glyph: Str, style: Style) {
+  (column, row) = cell_of(frame, at)
+  frame.put(column, row, glyph, style)
+}
+
+const open_piste = paint.bold(:rgb(0, 118, 54), :rgb(208, 250, 220))
+const closed_piste = paint.bold(:rgb(255, 220, 214), :rgb(176, 52, 60))
+
+fn draw_ground(edit frame: Frame, daytime: F64) {
+  for row in 0..frame.rows {
+    for column in 0..frame.columns {
+      (glyph, style) = terrain.cell(center_of(frame, column, row), daytime)
+      frame.put(column, row, glyph, style)
+    }
+  }
+
+  mark(edit frame, Point { x: 0.0, y: 0.0 }, "▲", paint.ink(paint.night, paint.white))
+  frame.put(frame.columns - 5, 0, " N ↑ ", paint.ink(paint.white))
+}
+
+fn draw_trail(edit frame: Frame, slope: Slope, is_open: Bool) {
+  (glyph, style) = if is_open { ("·", open_piste) } else { ("×", closed_piste) }
+  steps = frame.columns
+  for step in 0..steps {
+    mark(edit frame, trail(slope).point(F64(step) / F64(steps)), glyph, style)
+  }
+}
+
+const sign_width = 15
+
+fn draw_sign(edit frame: Frame, now: Season, slope: Slope, selected: Slope) {
+  (x, y) = trail(slope).sign
+  (center, below) = cell_of(frame, Point { x, y })
+  column = max(min(center - sign_width / 2, frame.columns - sign_width), 0)
+  row = max(below - 1, 0)
+
+  // A slope that's like the selected one is marked, since a pit on either says something of both.
+  (marker, style) = if slope == selected {
+    ("▶", paint.bold(paint.night, paint.gold))
+  } else if slope.is_like(selected) {
+    ("≈", paint.bold(paint.gold, paint.panel))
+  } else {
+    (" ", paint.ink(paint.white, paint.panel))
+  }
+
+  frame.put(column, row, "{marker}{slope.number()} {slope.title.pad_end(sign_width - 3)}", style)
+  frame.put(column, row + 1, " ".repeat(sign_width), paint.ink(paint.white))
+  frame.put_row(column + 1, row + 1, [status(now, slope)])
+}
+
+pub fn status(now: Season, slope: Slope) -> Run {
+  if now.is_open(slope) {
+    paint.run("open", paint.green)
+  } else {
+    paint.strong("CLOSED", paint.red)
+  }
+}
+
+pub fn draw(edit frame: Frame, now: Season, selected: Slope) {
+  if frame.columns == 0 or frame.rows == 0 { return }
+
+  draw_ground(edit frame, 0.0)
+  for slope in Slope.all { draw_trail(edit frame, slope, now.is_open(slope)) }
+  for slope in Slope.all { draw_sign(edit frame, now, slope, selected) }
+}

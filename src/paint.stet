@@ -1,0 +1,35 @@
+// The colors and drawing helpers that every part of the screen shares.
+import extra/tui { Color, Frame, Run, Style }
+
+pub const night: Color = :rgb(16, 20, 34)
+pub const panel: Color = :rgb(34, 42, 66)
+pub const white: Color = :rgb(232, 236, 244)
+pub const gray: Color = :rgb(146, 156, 180)
+pub const gold: Color = :rgb(255, 214, 102)
+pub const green: Color = :rgb(110, 220, 140)
+pub const red: Color = :rgb(255, 104, 96)
+
+pub fn ink(color: Color, background: Color = night) -> Style { Style { color, background } }
+
+pub fn bold(color: Color, background: Color = night) -> Style {
+  Style { color, background, bold: true }
+}
+
+pub fn run(text: Str, color: Color = white, background: Color = night) -> Run {
+  Run { text, style: ink(color, background) }
+}
+
+pub fn strong(text: Str, color: Color = white, background: Color = night) -> Run {
+  Run { text, style: bold(color, background) }
+}
+
+pub fn fill_row(edit frame: Frame, row: Int, background: Color) {
+  frame.put(0, row, " ".repeat(frame.columns), Style { background })
+}
+
+// Returns a dark frame. In a very small terminal, there may be no room left for it.
+pub fn blank(columns: Int, rows: Int) -> Frame {
+  var frame = Frame.new((max(columns, 0), max(rows, 0)))
+  for row in 0..frame.rows { fill_row(edit frame, row, night) }
+  frame
+}
