@@ -8,6 +8,7 @@ fn typed(char: Char) -> Bool { ui.is_pressed(:char(char)) }
 pub fn handle(edit state: App) {
   choose_slope(edit state)
   open_or_close(edit state)
+  scroll_log(edit state)
   if typed('q') { ui.quit() }
 }
 
@@ -27,7 +28,14 @@ fn open_or_close(edit state: App) {
   if typed('C') { state.set_all_open(false) }
 }
 
+fn scroll_log(edit state: App) {
+  if ui.is_pressed(:down) { state.scroll_log(1) }
+  if ui.is_pressed(:up) { state.scroll_log(-1) }
+  if ui.is_pressed(:page_down) { state.scroll_log(7) }
+  if ui.is_pressed(:page_up) { state.scroll_log(-7) }
+}
+
 // The keys to list at the foot of the screen, each with what it does.
 pub fn hints() -> List<(Str, Str)> {
-  [("1-9", "slope"), ("o", "open"), ("c", "close"), ("q", "quit")]
+  [("1-9", "slope"), ("o", "open"), ("c", "close"), ("↑↓", "log"), ("q", "quit")]
 }

@@ -9,6 +9,10 @@ pub const gold: Color = :rgb(255, 214, 102)
 pub const green: Color = :rgb(110, 220, 140)
 pub const red: Color = :rgb(255, 104, 96)
 
+pub const wind_slab: Color = :rgb(104, 176, 255)
+pub const crust: Color = :rgb(255, 176, 72)
+pub const sugar: Color = :rgb(240, 130, 220)
+
 pub fn ink(color: Color, background: Color = night) -> Style { Style { color, background } }
 
 pub fn bold(color: Color, background: Color = night) -> Style {

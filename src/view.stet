@@ -6,6 +6,7 @@ import ./calendar
 import ./keys
 import ./map
 import ./paint { run, strong }
+import ./weather_log
 
 pub fn show(edit state: App) {
   keys.handle(edit state)
@@ -16,9 +17,13 @@ fn draw(edit frame: Frame, state: App) {
   frame.put_frame(0, 0, paint.blank(frame.columns, frame.rows))
   draw_header(edit frame, state)
 
-  var body = paint.blank(frame.columns, frame.rows - 3)
+  var body = paint.blank(frame.columns - weather_log.width, frame.rows - 3)
   map.draw(edit body, state.season, state.selected)
   frame.put_frame(0, 1, body)
+
+  var log = paint.blank(weather_log.width, body.rows)
+  weather_log.draw(edit log, state.season, state.log_top())
+  frame.put_frame(body.columns, 1, log)
 
   frame.put_row(1, frame.rows - 2, slope_facts(state))
   draw_hints(edit frame)

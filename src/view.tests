@@ -18,6 +18,8 @@ fn screen_after(typed: Str) -> Text {
   game.press(typed)
 }
 
+const up = "\x1b[A"
+const down = "\x1b[B"
 const left = "\x1b[D"
 
 test "the map shows every run's whole name" {
@@ -37,4 +39,11 @@ test "runs open and close one at a time, or all together" {
   expect screen_after("2c3c").count("CLOSED") == 2
   expect screen_after("C4o").count("CLOSED") == 8
   expect screen_after("CO").count("CLOSED") == 0
+}
+
+test "the log ends at this morning, and scrolls back to the first day" {
+  expect screen_after("").contains("Dec 13") and not screen_after("").contains("Dec 15")
+  expect not screen_after("").contains("Nov 23")
+  expect screen_after(down.repeat(99)).contains("Nov 23")
+  expect screen_after(down + up + up) == screen_after("")
 }
