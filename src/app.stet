@@ -1,17 +1,27 @@
 // What the player is looking at, and what each of their actions does. Nothing here draws.
 import ./calendar { Day }
 import ./mountain { Slope, slope_count }
+import ./pit { Pit }
 import ./season { Season }
+import ./snow { Layer }
+
+pub type Screen =
+  | map
+  | pit(cursor: Size)  // The selected slope's pit, and the layer that's pointed at.
 
 pub type App {
   pub readonly season: Season,
   pub readonly selected: Slope = :raven_chute,
-  log_scroll: Size = 0,  // How many days back the weather log starts.
+  pub readonly screen: Screen = :map,
+  pub readonly notice: Text = "",  // Why the last key did nothing.
+  log_scroll: Size = 0,            // How many days back the weather log starts.
 }
 
 pub fn App.new(seed: Int) -> App { App { season: Season.new(seed) } }
 
-pub fn App.select(edit self, slope: Slope) { @selected = slope }
+pub fn App.select(edit self, slope: Slope) { (@selected, @screen) = (slope, :map) }
+
+pub fn App.clear_notice(edit self) { @notice.clear() }
 
 // The slopes are numbered clockwise, so a step of 1 goes that way round the mountain.
 pub fn App.select_next(edit self, step: Int) {
@@ -29,4 +39,39 @@ pub fn App.set_open(edit self, is_open: Bool) { @season.set_open(@selected, is_o
 
 pub fn App.set_all_open(edit self, is_open: Bool) {
   for slope in Slope.all { @season.set_open(slope, is_open) }
+}
+
+pub fn App.dig(edit self) {
+  if @season.dig(@selected) {
+    @screen = :pit(max(@pit().column.layers.size - 1, 0))
+  } else {
+    @notice = "There's no time for another pit. The lifts are about to start."
+  }
+}
+
+pub fn App.pit(self) -> read Pit {
+  @season.pit_on(@selected) else panic("a pit is shown only after it's dug")
+}
+
+// A new break draws the cursor to it, unless that would take it away from a pop.
+pub fn App.tap(edit self) {
+  if @pit().is_finished() { return }
+  @season.tap(@selected)
+  news = @pit().first_pop() else @pit().breaks().max_by(found => found.tap)
+  if news is some(found) and found.tap == @pit().taps { @screen = :pit(found.layer) }
+}
+
+// A step of 1 goes up toward the surface.
+pub fn App.move_cursor(edit self, step: Int) {
+  if @screen is :pit(cursor) and 0 <= cursor + step < @pit().column.layers.size {
+    @screen = :pit(cursor + step)
+  }
+}
+
+pub fn App.leave_pit(edit self) { @screen = :map }
+
+// The layer whose days are picked out in the weather log.
+pub fn App.layer_in_focus(self) -> Layer? {
+  :pit(cursor) = @screen else return none
+  @pit().column.layers.get(cursor)
 }

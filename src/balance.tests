@@ -25,7 +25,7 @@ fn pop_tap(dug: Pit) -> Int { dug.first_pop()?.tap else pit.max_taps + 1 }
 
 // Goes by the slope's own pit if it has one, or else by the worst of the latest pits like it.
 fn looks_safe(now: Season, slope: Slope) -> Bool {
-  worst = slide.jolt(slope, if now.is_busy() { :busy } else { :ordinary }, slide.worst_luck)
+  worst = now.worst_jolt(slope)
   if now.pit_on(slope) is some(own) { return pop_tap(own) > worst }
 
   yesterday = now.past_pits.last_items(season.pits_per_morning)

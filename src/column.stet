@@ -78,7 +78,7 @@ fn label(dug: Pit, at: Size, has_dates: Bool) -> List<Run> {
 }
 
 pub fn break_tag(found: Break) -> Run {
-  if not found.pops { return run("crumb {found.tap}", paint.gray) }
+  if not found.pops { return run("crumbles", paint.gray) }
   strong("POP {found.tap}", swing_color(pit.swing(found.tap)))
 }
 

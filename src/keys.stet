@@ -6,10 +6,33 @@ import ./mountain { Slope }
 fn typed(char: Char) -> Bool { ui.is_pressed(:char(char)) }
 
 pub fn handle(edit state: App) {
+  ui.intercept_keys(_ => {
+    state.clear_notice()
+    false
+  })
+
+  match state.screen {
+    :map => on_map(edit state)
+    :pit(_) => in_pit(edit state)
+  }
+
+  if typed('q') { ui.quit() }
+}
+
+fn on_map(edit state: App) {
   choose_slope(edit state)
   open_or_close(edit state)
   scroll_log(edit state)
-  if typed('q') { ui.quit() }
+  if typed('d') { state.dig() }
+}
+
+fn in_pit(edit state: App) {
+  if typed('t') or typed(' ') { state.tap() }
+  if ui.is_pressed(:up) { state.move_cursor(1) }
+  if ui.is_pressed(:down) { state.move_cursor(-1) }
+  if ui.is_pressed(:enter) or ui.is_pressed(:escape) { state.leave_pit() }
+  open_or_close(edit state)
+  choose_slope(edit state)
 }
 
 fn choose_slope(edit state: App) {
@@ -36,6 +59,16 @@ fn scroll_log(edit state: App) {
 }
 
 // The keys to list at the foot of the screen, each with what it does.
-pub fn hints() -> List<(Str, Str)> {
-  [("1-9", "slope"), ("o", "open"), ("c", "close"), ("↑↓", "log"), ("q", "quit")]
+pub fn hints(state: App) -> List<(Str, Str)> {
+  match state.screen {
+    :map => [
+      ("1-9", "slope"),
+      ("d", "dig"),
+      ("o", "open"),
+      ("c", "close"),
+      ("↑↓", "log"),
+      ("q", "quit"),
+    ]
+    :pit(_) => [("t", "tap"), ("↑↓", "layer"), ("o", "open"), ("c", "close"), ("Enter", "map")]
+  }
 }

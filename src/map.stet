@@ -1,5 +1,6 @@
 // The trail map: the mountain, its runs and a sign for each.
 import extra/tui { Frame, Run, Style }
+import ./column { pit_tag }
 import ./mountain { Slope }
 import ./paint
 import ./season { Season }
@@ -42,8 +43,8 @@ fn center_of(frame: Frame, column: Int, row: Int) -> Point {
 }
 
 fn mark(edit frame: Frame, at: Point, glyph: Str, style: Style) {
-  (column, row) = cell_of(frame, at)
-  frame.put(column, row, glyph, style)
+  (x, y) = cell_of(frame, at)
+  frame.put(x, y, glyph, style)
 }
 
 const open_piste = paint.bold(:rgb(0, 118, 54), :rgb(208, 250, 220))
@@ -74,7 +75,7 @@ const sign_width = 15
 fn draw_sign(edit frame: Frame, now: Season, slope: Slope, selected: Slope) {
   (x, y) = trail(slope).sign
   (center, below) = cell_of(frame, Point { x, y })
-  column = max(min(center - sign_width / 2, frame.columns - sign_width), 0)
+  left = max(min(center - sign_width / 2, frame.columns - sign_width), 0)
   row = max(below - 1, 0)
 
   // A slope that's like the selected one is marked, since a pit on either says something of both.
@@ -86,9 +87,10 @@ fn draw_sign(edit frame: Frame, now: Season, slope: Slope, selected: Slope) {
     (" ", paint.ink(paint.white, paint.panel))
   }
 
-  frame.put(column, row, "{marker}{slope.number()} {slope.title.pad_end(sign_width - 3)}", style)
-  frame.put(column, row + 1, " ".repeat(sign_width), paint.ink(paint.white))
-  frame.put_row(column + 1, row + 1, [status(now, slope)])
+  frame.put(left, row, "{marker}{slope.number()} {slope.title.pad_end(sign_width - 3)}", style)
+  frame.put(left, row + 1, " ".repeat(sign_width), paint.ink(paint.white))
+  frame.put_row(left + 1, row + 1, [status(now, slope)])
+  if now.pit_on(slope) is some(dug) { frame.put_row(left + 8, row + 1, [pit_tag(dug)]) }
 }
 
 pub fn status(now: Season, slope: Slope) -> Run {

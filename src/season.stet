@@ -40,6 +40,7 @@ pub type Season {
   pub readonly full_income: Int = 0,  // What the runs would have earned with no closures or slides.
   pub readonly strikes: Int = 0,
 }
+  claim @winter.size == calendar.closing_day + 1
   // There's time for only three pits.
   claim @pits.size <= 3
   // A pit shows its slope's real snow.
@@ -118,9 +119,17 @@ fn Season.luck(self, slope: Slope) -> Luck {
   min(rng.between(0, slide.worst_luck), rng.between(0, slide.worst_luck))
 }
 
+fn Season.traffic(self, is_open: Bool) -> Traffic {
+  if not is_open { :closed } else if @is_busy() { :busy } else { :ordinary }
+}
+
+// The hardest that today could be on a run that's open.
+pub fn Season.worst_jolt(self, slope: Slope) -> Int {
+  slide.jolt(slope, @traffic(true), slide.worst_luck)
+}
+
 fn Season.release(self, slope: Slope, is_open: Bool) -> Slide? {
-  traffic: Traffic = if not is_open { :closed } else if @is_busy() { :busy } else { :ordinary }
-  slide.release(slope, @day, @snow[Int(slope)], traffic, @luck(slope))
+  slide.release(slope, @day, @snow[Int(slope)], @traffic(is_open), @luck(slope))
 }
 
 // Plays out the day.
@@ -133,6 +142,16 @@ pub fn Season.start_lifts(edit self) {
 
   // Closing everything earns nothing.
   claim if every slope: Slope { not @open[Int(slope)] } { @income == old @income }
+
+  // A pit can be trusted. If its slope slides, then tapping as far as the day's worst jolt made it
+  // pop on the layer that failed.
+  claim every slid in @slides {
+    every dug in @pits {
+      if dug.slope == slid.slope and dug.taps >= @worst_jolt(dug.slope) {
+        dug.seen(slid.failure.layer) == slid.failure and slid.failure.pops
+      }
+    }
+  }
 
   @phase = :evening
   for slope in Slope.all { @run(slope) }

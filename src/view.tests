@@ -47,3 +47,31 @@ test "the log ends at this morning, and scrolls back to the first day" {
   expect screen_after(down.repeat(99)).contains("Nov 23")
   expect screen_after(down + up + up) == screen_after("")
 }
+
+test "digging shows a column, and tapping fills the meter" {
+  screen = screen_after("2dttt t")
+  expect screen.contains("Pit on Icebox") and screen.contains("sugar     Dec 4-10")
+  expect screen.contains("wrist ●●●●  elbow ●○○○") and screen.contains("pits left 2")
+}
+
+test "a pit's result goes on its sign, and the pit can be taken up again" {
+  expect screen_after("2dttt\r").contains("open   held 3")
+  expect screen_after("2dtttc\rd" + "t".repeat(20) + "\r").contains("CLOSED solid")
+}
+
+test "a fourth pit is refused, with the reason" {
+  expect screen_after("1d2d3d4d").contains("no time for another pit")
+  expect not screen_after("1d2d3d4d5").contains("no time for another pit")
+}
+
+test "the log marks the days that made the layer under the cursor" {
+  expect screen_after("2d").count("▌") == 1 and screen_after("2d").contains("▌Dec 14")
+  sugar = screen_after("2d" + down.repeat(4))
+  expect sugar.count("▌") == 7 and sugar.contains("▌Dec 4") and sugar.contains("▌Dec 10")
+}
+
+test "a pop is named, and judged against its slope and the day" {
+  var game = Game.new(2)
+  expect not game.press("3dttttttt").contains("POP")
+  expect game.press("t").contains("POP 8 on sugar, 42 cm down. Too stubborn to slide here today.")
+}

@@ -4,18 +4,24 @@ import extra/tui { Frame, Run }
 import ./calendar { Day }
 import ./paint { run, strong }
 import ./season { Season }
+import ./snow { Layer }
 import ./weather { Weather }
 
 pub const width = 28
 const heading_rows = 2
 
-// Draws the log from the day `newest` backward.
-pub fn draw(edit frame: Frame, now: Season, newest: Day) {
+// Draws the log from the day `top` backward. If there's a layer in `focus`, it marks the days that
+// made it, and scrolls to them.
+pub fn draw(edit frame: Frame, now: Season, top: Day, focus: Layer?) {
+  newest = if focus is some(layer) { min(layer.last_day + frame.rows / 3, now.day) } else { top }
   frame.put_row(1, 0, [strong("Weather log"), run(" at 2,400 m", paint.gray)])
   frame.put(1, 1, "       sky      wind    °C", paint.ink(paint.gray))
   for row in 0..min(frame.rows - heading_rows, newest + 1) {
     day = newest - row
     frame.put_row(1, heading_rows + row, entry(now.log()[day], day, is_today: day == now.day))
+    if focus is some(layer) and layer.first_day <= day <= layer.last_day {
+      frame.put(0, heading_rows + row, "▌", paint.ink(paint.gold))
+    }
   }
 }
 
