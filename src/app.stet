@@ -2,12 +2,14 @@
 import ./calendar { Day }
 import ./mountain { Slope, slope_count }
 import ./pit { Pit }
+import ./playback { Tick }
 import ./season { Season }
 import ./snow { Layer }
 
 pub type Screen =
   | map
   | pit(cursor: Size)  // The selected slope's pit, and the layer that's pointed at.
+  | day(Tick)          // It stops at the last tick, until the player moves on.
 
 pub type App {
   pub readonly season: Season,
@@ -74,4 +76,31 @@ pub fn App.leave_pit(edit self) { @screen = :map }
 pub fn App.layer_in_focus(self) -> Layer? {
   :pit(cursor) = @screen else return none
   @pit().column.layers.get(cursor)
+}
+
+pub fn App.start_lifts(edit self) {
+  @season.start_lifts()
+  (@screen, @log_scroll) = (:day(0), 0)
+}
+
+pub fn App.is_playing(self) -> Bool { @screen is :day(tick) and tick < playback.last_tick }
+
+pub fn App.tick(edit self) {
+  if @screen is :day(tick) and tick < playback.last_tick { @screen = :day(tick + 1) }
+}
+
+// How much of the day has been seen. It's none at dawn.
+pub fn App.time(self) -> Tick? {
+  if @screen is :day(tick) { return tick }
+  if @season.phase is :evening { playback.last_tick } else { none }
+}
+
+// Skips to the evening, or goes on from there to the next dawn.
+pub fn App.carry_on(edit self) {
+  if @is_playing() {
+    @screen = :day(playback.last_tick)
+  } else if not @season.is_over() {
+    @season.sleep()
+    @screen = :map
+  }
 }

@@ -2,6 +2,7 @@
 import extra/term_ui as ui
 import ./app { App }
 import ./mountain { Slope }
+import ./playback
 
 fn typed(char: Char) -> Bool { ui.is_pressed(:char(char)) }
 
@@ -14,6 +15,7 @@ pub fn handle(edit state: App) {
   match state.screen {
     :map => on_map(edit state)
     :pit(_) => in_pit(edit state)
+    :day(_) => in_day(edit state)
   }
 
   if typed('q') { ui.quit() }
@@ -24,6 +26,7 @@ fn on_map(edit state: App) {
   open_or_close(edit state)
   scroll_log(edit state)
   if typed('d') { state.dig() }
+  if typed('s') { state.start_lifts() }
 }
 
 fn in_pit(edit state: App) {
@@ -33,6 +36,11 @@ fn in_pit(edit state: App) {
   if ui.is_pressed(:enter) or ui.is_pressed(:escape) { state.leave_pit() }
   open_or_close(edit state)
   choose_slope(edit state)
+}
+
+fn in_day(edit state: App) {
+  if state.is_playing() and ui.every("day", playback.tick_time) { state.tick() }
+  if ui.is_pressed(:enter) { state.carry_on() }
 }
 
 fn choose_slope(edit state: App) {
@@ -66,9 +74,11 @@ pub fn hints(state: App) -> List<(Str, Str)> {
       ("d", "dig"),
       ("o", "open"),
       ("c", "close"),
+      ("s", "start lifts"),
       ("↑↓", "log"),
       ("q", "quit"),
     ]
     :pit(_) => [("t", "tap"), ("↑↓", "layer"), ("o", "open"), ("c", "close"), ("Enter", "map")]
+    :day(_) => [("Enter", if state.is_playing() { "skip" } else { "carry on" }), ("q", "quit")]
   }
 }

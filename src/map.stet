@@ -1,9 +1,11 @@
 // The trail map: the mountain, its runs and a sign for each.
-import extra/tui { Frame, Run, Style }
+import extra/tui { Color, Frame, Run, Style }
 import ./column { pit_tag }
 import ./mountain { Slope }
 import ./paint
+import ./playback { Tick }
 import ./season { Season }
+import ./slide { Slide }
 import ./terrain { Point }
 
 // A run heads away from the summit on `bearing`, from `top` to `foot`. Its sign is centered at
@@ -47,8 +49,10 @@ fn mark(edit frame: Frame, at: Point, glyph: Str, style: Style) {
   frame.put(x, y, glyph, style)
 }
 
-const open_piste = paint.bold(:rgb(0, 118, 54), :rgb(208, 250, 220))
+const open_piste = paint.bold(:rgb(0, 118, 54), :rgb(176, 240, 198))
 const closed_piste = paint.bold(:rgb(255, 220, 214), :rgb(176, 52, 60))
+const debris = paint.ink(:rgb(70, 76, 100), :rgb(226, 230, 240))
+const cloud = paint.ink(:rgb(190, 200, 220), :rgb(255, 255, 255))
 
 fn draw_ground(edit frame: Frame, daytime: F64) {
   for row in 0..frame.rows {
@@ -62,26 +66,75 @@ fn draw_ground(edit frame: Frame, daytime: F64) {
   frame.put(frame.columns - 5, 0, " N ↑ ", paint.ink(paint.white))
 }
 
-fn draw_trail(edit frame: Frame, slope: Slope, is_open: Bool) {
-  (glyph, style) = if is_open { ("·", open_piste) } else { ("×", closed_piste) }
+// Paints a run from its top to `progress`, turned `swerve` degrees from its usual line at the foot.
+fn trace_trail(
+  edit frame: Frame,
+  slope: Slope,
+  progress: F64,
+  swerve: F64,
+  glyph: Str,
+  style: Style,
+) {
   steps = frame.columns
   for step in 0..steps {
-    mark(edit frame, trail(slope).point(F64(step) / F64(steps)), glyph, style)
+    along = progress * F64(step) / F64(steps)
+    line = Trail { ..trail(slope), bearing: trail(slope).bearing + swerve * along }
+    mark(edit frame, line.point(along), glyph, style)
+  }
+}
+
+fn draw_trail(edit frame: Frame, slope: Slope, is_open: Bool) {
+  (glyph, style) = if is_open { ("·", open_piste) } else { ("×", closed_piste) }
+  trace_trail(edit frame, slope, 1.0, 0.0, glyph, style)
+}
+
+const jackets: List<Color> = [
+  :rgb(220, 40, 40),
+  :rgb(20, 80, 220),
+  :rgb(230, 110, 0),
+  :rgb(140, 30, 190),
+]
+
+const descent_ticks = 16
+
+fn draw_skiers(edit frame: Frame, slope: Slope, count: Int, tick: Tick) {
+  for skier in 0..count {
+    along = F64((tick + Int(slope) * 3 + skier * descent_ticks / count) % descent_ticks)
+      / F64(descent_ticks)
+    style = Style { ..open_piste, color: jackets[(skier + Int(slope)) % jackets.size] }
+    mark(edit frame, trail(slope).point(along), "●", style)
+  }
+}
+
+// A bigger slide fans out wider. While it runs, a cloud of powder leads the debris.
+fn draw_slide(edit frame: Frame, slid: Slide, progress: F64) {
+  spread = 6 + 5 * Int(slid.severity())
+  for degrees in -spread..=spread {
+    if progress < 1.0 {
+      trace_trail(edit frame, slid.slope, progress + 0.15, F64(degrees), "░", cloud)
+    }
+  }
+
+  for degrees in -spread..=spread {
+    trace_trail(edit frame, slid.slope, progress, F64(degrees), "▒", debris)
   }
 }
 
 const sign_width = 15
 
-fn draw_sign(edit frame: Frame, now: Season, slope: Slope, selected: Slope) {
+fn draw_sign(edit frame: Frame, now: Season, slope: Slope, selected: Slope, time: Tick?) {
   (x, y) = trail(slope).sign
   (center, below) = cell_of(frame, Point { x, y })
   left = max(min(center - sign_width / 2, frame.columns - sign_width), 0)
   row = max(below - 1, 0)
 
   // A slope that's like the selected one is marked, since a pit on either says something of both.
-  (marker, style) = if slope == selected {
+  (marker, style) = if time is some(tick)
+      and playback.slide_progress(now, slope, tick) is not none {
+    ("!", paint.bold(paint.night, if now.is_open(slope) { paint.red } else { paint.white }))
+  } else if time is none and slope == selected {
     ("▶", paint.bold(paint.night, paint.gold))
-  } else if slope.is_like(selected) {
+  } else if time is none and slope.is_like(selected) {
     ("≈", paint.bold(paint.gold, paint.panel))
   } else {
     (" ", paint.ink(paint.white, paint.panel))
@@ -101,10 +154,26 @@ pub fn status(now: Season, slope: Slope) -> Run {
   }
 }
 
-pub fn draw(edit frame: Frame, now: Season, selected: Slope) {
+// `time` is how much of the day has been seen, or none at dawn.
+pub fn draw(edit frame: Frame, now: Season, selected: Slope, time: Tick?) {
   if frame.columns == 0 or frame.rows == 0 { return }
 
-  draw_ground(edit frame, 0.0)
+  draw_ground(
+    edit frame,
+    if time is some(tick) { F64(tick) / F64(playback.last_tick) } else { 0.0 },
+  )
   for slope in Slope.all { draw_trail(edit frame, slope, now.is_open(slope)) }
-  for slope in Slope.all { draw_sign(edit frame, now, slope, selected) }
+  if time is some(tick) { draw_day(edit frame, now, tick) }
+  for slope in Slope.all { draw_sign(edit frame, now, slope, selected, time) }
+}
+
+fn draw_day(edit frame: Frame, now: Season, tick: Tick) {
+  for slope in Slope.all {
+    if now.slide_on(slope) is some(slid)
+        and playback.slide_progress(now, slope, tick) is some(progress) {
+      draw_slide(edit frame, slid, progress)
+    } else if now.is_open(slope) and tick < playback.last_tick {
+      draw_skiers(edit frame, slope, if now.is_busy() { 4 } else { 2 }, tick)
+    }
+  }
 }

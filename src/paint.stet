@@ -37,3 +37,5 @@ pub fn blank(columns: Int, rows: Int) -> Frame {
   for row in 0..frame.rows { fill_row(edit frame, row, night) }
   frame
 }
+
+pub fn dollars(amount: Int) -> Text { "${amount.with_commas()}" }

@@ -172,6 +172,18 @@ fn Season.run(edit self, slope: Slope) {
   }
 }
 
+pub fn Season.earned_today(self) -> Int {
+  if @phase is :dawn { return 0 }
+  Slope.all
+    .filter(slope => @is_open(slope) and @slide_on(slope) is none)
+    .sum(slope => @takings(slope))
+}
+
+// What today's closures cost.
+pub fn Season.forgone_today(self) -> Int {
+  Slope.all.filter(slope => not @is_open(slope)).sum(slope => @takings(slope))
+}
+
 pub fn Season.is_career_over(self) -> Bool { @strikes >= max_strikes }
 
 pub fn Season.is_over(self) -> Bool {

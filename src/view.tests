@@ -1,5 +1,6 @@
 // A Session runs the view with no terminal.
 import ./mountain { Slope }
+import ./playback
 
 type Game { state: App, session: ui.Session }
 
@@ -30,7 +31,7 @@ test "the map shows every run's whole name" {
 
 test "a digit or an arrow chooses a slope, and marks those like it" {
   screen = screen_after("6")
-  expect screen.contains("▶6 Solarium") and screen.contains("faces S, 2,600 m, steep, $1,000 today")
+  expect screen.contains("▶6 Solarium") and screen.contains("S, 2,600 m, steep, $1,000")
   expect screen.contains("≈5") and screen.contains("≈7") and screen.count("≈") == 2
   expect screen_after(left).contains("▶9 Owl Woods")
 }
@@ -74,4 +75,50 @@ test "a pop is named, and judged against its slope and the day" {
   var game = Game.new(2)
   expect not game.press("3dttttttt").contains("POP")
   expect game.press("t").contains("POP 8 on sugar, 42 cm down. Too stubborn to slide here today.")
+}
+
+fn Game.wait(edit self, ticks: Int) -> Text {
+  for _ in 0..ticks {
+    @session.advance(playback.tick_time)
+    _ = @press("")
+  }
+
+  @press("")
+}
+
+test "the day unfolds by itself, and waits in the evening" {
+  var game = Game.new(1)
+  expect game.press("3cs").contains("9:00")
+  noon = game.wait(21)
+  expect noon.contains("12:30") and noon.contains("$8,000") and noon.contains("●")
+  expect game.wait(60).contains("No slides today. The runs took $16,000, and closures cost $4,000.")
+  expect game.press("\r").contains("Tue Dec 15  day 2/63  pits left 3")
+}
+
+test "nothing can be dug, opened or closed once the lifts have started" {
+  var game = Game.new(1)
+  expect not game.press("sdC").contains("CLOSED") and game.state.season.pits.is_empty()
+}
+
+test "the next morning keeps the closures, and remembers a slope's last pit" {
+  screen = screen_after("2cdtt\rs\r\r")
+  expect screen.count("CLOSED") == 1 and screen.contains("dug Dec 14: held 2")
+}
+
+// Leaves everything open, and stops at 9:00 on the day of the first slide.
+fn first_slide_day(seed: Int) -> Game {
+  var game = Game.new(seed)
+  _ = game.press("s")
+  while game.state.season.slides.is_empty() { _ = game.press("\r\rs") }
+  game
+}
+
+test "a slide isn't given away before it happens" {
+  var game = first_slide_day(1)
+  morning = game.press("")
+  expect morning.contains("strikes -----") and not morning.contains("▒")
+  afternoon = game.wait(playback.last_tick - 1)
+  expect afternoon.contains("AVALANCHE")
+    and afternoon.contains("strikes X")
+    and afternoon.contains("▒")
 }

@@ -1,0 +1,99 @@
+// The header, and the line of news under the map.
+import extra/tui { Frame, Run }
+import ./app { App }
+import ./calendar
+import ./column
+import ./mountain { Slope }
+import ./paint { dollars, run, strong }
+import ./pit_page
+import ./playback { Tick }
+import ./season { Season }
+
+pub fn draw_header(edit frame: Frame, state: App) {
+  now = state.season
+  paint.fill_row(edit frame, 0, paint.panel)
+  moment = state.time().map(tick => playback.clock(tick)) else "pits left {now.pits_left()}"
+  frame.put_row(1, 0, [
+    strong("{calendar.weekday(now.day)} {calendar.date(now.day)}", paint.white, paint.panel),
+    run(
+      "  day {now.day - calendar.opening_day + 1}/{calendar.season_days}",
+      paint.gray,
+      paint.panel,
+    ),
+    run("  {moment}", paint.white, paint.panel),
+    strong(if now.is_busy() { "  busy" } else { "" }, paint.gold, paint.panel),
+  ])
+
+  tick = state.time() else playback.last_tick
+  strikes = min(playback.strikes(now, tick), season.max_strikes)
+  score = [
+    strong(dollars(playback.income(now, tick)), paint.green, paint.panel),
+    run("  strikes ", paint.gray, paint.panel),
+    strong("X".repeat(strikes), paint.red, paint.panel),
+    run("-".repeat(season.max_strikes - strikes), paint.gray, paint.panel),
+  ]
+  frame.put_row(frame.columns - tui.row_width(score) - 1, 0, score)
+}
+
+pub fn news(state: App) -> List<Run> {
+  if not state.notice.is_empty() { return [strong(state.notice, paint.gold)] }
+  match state.screen {
+    :map => slope_facts(state.season, state.selected)
+    :pit(_) => pit_page.reading(state.pit(), state.season.worst_jolt(state.selected))
+    :day(tick) => if state.is_playing() { radio(state.season, tick) } else { evening(state.season) }
+  }
+}
+
+// Includes the slope's last pit and its last slide, to save the player from taking notes.
+fn slope_facts(now: Season, slope: Slope) -> List<Run> {
+  var runs: List<Run> = [
+    strong(slope.title, paint.gold),
+    run("  {slope.aspect.title}, {slope.height.with_commas()} m, {slope.pitch.title}"),
+    run(", {dollars(now.takings(slope))}"),
+  ]
+  if now.past_pits.last_where(dug => dug.slope == slope) is some(dug) {
+    runs.extend([run("  dug {calendar.date(dug.day)}: ", paint.gray), column.pit_tag(dug)])
+  }
+
+  if now.past_slides.last_where(slid => slid.slope == slope) is some(slid) {
+    runs.push(run("  slid {calendar.date(slid.day)}", paint.gray))
+  }
+
+  runs
+}
+
+fn radio(now: Season, tick: Tick) -> List<Run> {
+  slid = playback.latest_slide(now, tick) else return [
+    run(
+      if now.earned_today() == 0 and now.slides.all(each => not each.was_open) {
+        "The lifts stand still, and the phone keeps ringing."
+      } else {
+        "The lifts are turning. Nothing to do now but watch."
+      }
+    ),
+  ]
+
+  if slid.was_open {
+    return [strong("AVALANCHE on {slid.slope.title}, and it's open!", paint.red)]
+  }
+
+  [strong("{slid.slope.title} lets go, behind your closure.")]
+}
+
+fn evening(now: Season) -> List<Run> {
+  slides = if now.slides.is_empty() {
+    "No slides"
+  } else {
+    now.slides.size.with_noun("slide", "slides")
+  }
+
+  [
+    strong(
+      "{slides} today.",
+      if now.slides.any(slid => slid.was_open) { paint.red } else { paint.white },
+    ),
+    run(
+      " The runs took {dollars(now.earned_today())}, and closures cost {dollars(now.forgone_today())}."
+    ),
+  ]
+}
