@@ -23,13 +23,19 @@ fn dig_and_tap(edit now: Season, slope: Slope) {
 
 fn pop_tap(dug: Pit) -> Int { dug.first_pop()?.tap else pit.max_taps + 1 }
 
+// Snow that only crumbles here may have a slab on it next door.
+fn warns_neighbors(dug: Pit, worst_jolt: Int) -> Bool {
+  dug.breaks()
+    .any(found => found.tap <= worst_jolt and dug.column.depth_above(found.layer) >= pit.slab_depth)
+}
+
 // Goes by the slope's own pit if it has one, or else by the worst of the latest pits like it.
 fn looks_safe(now: Season, slope: Slope) -> Bool {
   worst = now.worst_jolt(slope)
   if now.pit_on(slope) is some(own) { return pop_tap(own) > worst }
 
   yesterday = now.past_pits.last_items(season.pits_per_morning)
-  now.pits.all(dug => not dug.slope.is_like(slope) or pop_tap(dug) > worst)
+  now.pits.all(dug => not dug.slope.is_like(slope) or not warns_neighbors(dug, worst))
     and yesterday.all(dug => dug.slope != slope or pop_tap(dug) > worst)
 }
 

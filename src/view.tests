@@ -14,8 +14,11 @@ fn Game.press(edit self, typed: Str) -> Text {
   @session.render((edit provider) => with ui.View = edit provider { show(edit @state) }).text()
 }
 
+// Nothing slides on this winter's opening day.
+const quiet_start = 4
+
 fn screen_after(typed: Str) -> Text {
-  var game = Game.new(1)
+  var game = Game.new(quiet_start)
   game.press(typed)
 }
 
@@ -51,7 +54,7 @@ test "the log ends at this morning, and scrolls back to the first day" {
 
 test "digging shows a column, and tapping fills the meter" {
   screen = screen_after("2dttt t")
-  expect screen.contains("Pit on Icebox") and screen.contains("sugar     Dec 4-10")
+  expect screen.contains("Pit on Icebox") and screen.contains("sugar     Dec 3-9")
   expect screen.contains("wrist ●●●●  elbow ●○○○") and screen.contains("pits left 2")
 }
 
@@ -66,15 +69,15 @@ test "a fourth pit is refused, with the reason" {
 }
 
 test "the log marks the days that made the layer under the cursor" {
-  expect screen_after("2d").count("▌") == 1 and screen_after("2d").contains("▌Dec 14")
-  sugar = screen_after("2d" + down.repeat(4))
-  expect sugar.count("▌") == 7 and sugar.contains("▌Dec 4") and sugar.contains("▌Dec 10")
+  expect screen_after("2d").count("▌") == 1 and screen_after("2d").contains("▌Dec 13")
+  sugar = screen_after("2d" + down.repeat(3))
+  expect sugar.count("▌") == 7 and sugar.contains("▌Dec 3") and sugar.contains("▌Dec 9")
 }
 
 test "a pop is named, and judged against its slope and the day" {
-  var game = Game.new(2)
-  expect not game.press("3dttttttt").contains("POP")
-  expect game.press("t").contains("POP 8 on sugar, 42 cm down. Too stubborn to slide here today.")
+  var game = Game.new(7)
+  expect not game.press("2dttttttt").contains("POP")
+  expect game.press("t").contains("POP 8 on sugar, 53 cm down. Too stubborn to slide here today.")
 }
 
 fn Game.wait(edit self, ticks: Int) -> Text {
@@ -87,7 +90,7 @@ fn Game.wait(edit self, ticks: Int) -> Text {
 }
 
 test "the day unfolds by itself, and waits in the evening" {
-  var game = Game.new(1)
+  var game = Game.new(quiet_start)
   expect game.press("3cs").contains("9:00")
   noon = game.wait(21)
   expect noon.contains("12:30") and noon.contains("$8,000") and noon.contains("●")
@@ -96,7 +99,7 @@ test "the day unfolds by itself, and waits in the evening" {
 }
 
 test "nothing can be dug, opened or closed once the lifts have started" {
-  var game = Game.new(1)
+  var game = Game.new(quiet_start)
   expect not game.press("sdC").contains("CLOSED") and game.state.season.pits.is_empty()
 }
 
@@ -114,7 +117,7 @@ fn first_slide_day(seed: Int) -> Game {
 }
 
 test "a slide isn't given away before it happens" {
-  var game = first_slide_day(1)
+  var game = first_slide_day(quiet_start)
   morning = game.press("")
   expect morning.contains("strikes -----") and not morning.contains("▒")
   afternoon = game.wait(playback.last_tick - 1)

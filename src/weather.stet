@@ -73,8 +73,16 @@ table Spell  | shortest: Int | longest: Int {
   thaw       | 1             | 1
 }
 
-// Every winter starts by laying a base, and then freezing it to sugar in December.
-const first_spells: List<Spell> = [:storm, :sunshine, :storm, :flurries, :big_freeze, :flurries]
+// Every winter starts by laying a base, freezing it to sugar in December, and then burying that.
+const first_spells: List<Spell> = [
+  :storm,
+  :sunshine,
+  :storm,
+  :flurries,
+  :big_freeze,
+  :flurries,
+  :storm,
+]
 
 // A spell that's listed twice is twice as likely.
 table next_spells(spell: Spell) -> List<Spell> {

@@ -35,3 +35,9 @@ test "every winter has a long frost before the lifts open" (seed: Int) {
   autumn = winter(seed)
   expect autumn[..calendar.opening_day].count(day => day.on(:icebox).surface is :frosts) >= 6
 }
+
+test "a storm follows that frost by the end of the first week" (seed: Int) {
+  days = winter(seed)
+  frost = days.find_where(day => day.is_clear and day.temperature <= -11) else panic("no frost")
+  expect days[frost..calendar.opening_day + 7].count(day => day.snowfall >= 6) >= 2
+}
