@@ -3,6 +3,7 @@ import extra/tui { Color, Frame, Run }
 import ./calendar
 import ./paint { run, strong }
 import ./pit { Break, Pit }
+import ./slide
 import ./snow { Grain, Snowpack }
 
 // Each grain has a texture as well as a color, for terminals that have no colors.
@@ -91,5 +92,13 @@ pub table swing_color(swing: pit.Swing) -> Color {
 // What a pit has shown so far, in a word or two.
 pub fn pit_tag(dug: Pit) -> Run {
   if dug.first_pop() is some(pop) { return break_tag(pop) }
+  if crumbled_early(dug) { return run("loose", paint.gold) }
   if dug.is_finished() { run("solid", paint.green) } else { run("held {dug.taps}", paint.gray) }
+}
+
+// A finished pit with an early crumble is safe itself, but warns about slopes that have more slab.
+pub fn crumbled_early(dug: Pit) -> Bool {
+  dug.is_finished() and dug.breaks().any(found => {
+    found.tap <= slide.worst_jolt and dug.column.depth_above(found.layer) >= pit.slab_depth
+  })
 }

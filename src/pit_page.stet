@@ -54,6 +54,10 @@ pub fn reading(dug: Pit, worst_jolt: Int) -> List<Run> {
     ]
   }
 
+  if column.crumbled_early(dug) {
+    return [run("Weak, but too loose to slide today. A similar slope may have a slab.", paint.gold)]
+  }
+
   if dug.is_finished() {
     return [run("Nothing pops. This slope won't slide today.", paint.green)]
   }

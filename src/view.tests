@@ -125,3 +125,9 @@ test "a slide isn't given away before it happens" {
     and afternoon.contains("strikes X")
     and afternoon.contains("▒")
 }
+
+test "a deep crumble isn't called solid" {
+  var game = Game.new(1)
+  expect game.press("2d" + "t".repeat(12)).contains("A similar slope may have a slab.")
+  expect game.press("\r").contains("open   loose")
+}
