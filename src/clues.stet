@@ -1,0 +1,54 @@
+// What the player could have known about a slide before it happened.
+import ./pit { Break, Pit }
+import ./season { Season }
+import ./slide { Slide }
+
+// How many mornings count as recent, including the slide's own.
+pub const recent_days = 3
+
+// What a pit showed of the layer that later failed.
+pub type Finding =
+  | broke(Break)
+  | held(taps: Int)  // The layer was there, and outlasted all the taps that the player gave it.
+  | unburied         // The layer was still on the surface.
+  | absent
+
+pub data PitClue { dug: Pit, finding: Finding }
+
+pub data Clues {
+  snow: Int,              // The cm that recently fell on the slope,
+  rain: Int,              // the mm of rain,
+  was_wind_loaded: Bool,  // and whether the wind was blowing snow onto it.
+  pits: List<PitClue>,    // Recent pits on the slope or one like it, with the most telling first.
+  earlier_slide: Slide?,  // The latest one on the same layer, before the slide's day.
+}
+
+fn finding(dug: Pit, slid: Slide) -> Finding {
+  var found = Finding.absent
+  for at, layer in dug.column.layers {
+    if not layer.matches(slid.layer()) { continue }
+    if dug.seen(at) is some(seen) { return :broke(seen) }
+    found = if dug.column.buried_on(at) is none { :unburied } else { :held(dug.taps) }
+  }
+
+  found
+}
+
+fn is_relevant(dug: Pit, slid: Slide) -> Bool {
+  slid.day - dug.day < recent_days and (dug.slope == slid.slope or dug.slope.is_like(slid.slope))
+}
+
+// `slid` is one of today's slides.
+pub fn gather(now: Season, slid: Slide) -> Clues {
+  recent = now.log().last_items(recent_days).map(day => day.on(slid.slope))
+  pits = (now.past_pits + now.pits).filter(dug => is_relevant(dug, slid))
+  Clues {
+    snow: recent.sum(got => got.snow),
+    rain: recent.sum(got => got.rain),
+    was_wind_loaded: recent.any(got => got.drift > 0),
+    pits: pits
+      .sorted_by(dug => (-dug.day, dug.slope != slid.slope))
+      .map(dug => PitClue { dug, finding: finding(dug, slid) }),
+    earlier_slide: now.past_slides.last_where(other => other.layer().matches(slid.layer())),
+  }
+}

@@ -1,0 +1,61 @@
+import ./mountain { Slope }
+import ./snow { Snowpack }
+
+// This winter opens just after a windy storm, and its December sugar is touchy.
+const stormy_start = 12
+
+fn dig(edit now: Season, slope: Slope, taps: Int) {
+  expect now.dig(slope)
+  for _ in 0..taps { now.tap(slope) }
+}
+
+test "the clues are the recent load, and the pits on that slope and on those like it" {
+  var now = Season.new(stormy_start)
+  dig(edit now, :cornice_bowl, 12)
+  dig(edit now, :solarium, 12)
+  dig(edit now, :icebox, 2)
+  now.start_lifts()
+  slid = now.slide_on(:icebox) else panic("it should slide")
+  clues = gather(now, slid)
+
+  // Icebox is at the height of the weather station.
+  expect clues.snow == now.log().last_items(3).sum(day => day.snowfall)
+    and clues.rain == 0
+    and clues.was_wind_loaded
+  expect clues.pits.map(clue => (clue.dug.slope, clue.finding))
+    == [(:icebox, :held(2)), (:cornice_bowl, :broke(Break { layer: 1, tap: 3, pops: true }))]
+  expect clues.earlier_slide is none
+}
+
+test "a pit that lacks the layer, or has it on the surface, says so" {
+  var now = Season.new(stormy_start)
+  now.start_lifts()
+  slid = now.slide_on(:icebox) else panic("it should slide")
+  below = Pit { slope: :icebox, day: now.day, column: slid.snow_left(), taps: 12 }
+  expect finding(below, slid) == :absent
+
+  column = Snowpack { layers: below.column.layers + [slid.layer()] }
+  expect finding(Pit { ..below, column }, slid) == :unburied
+}
+
+test "every clue was there to be seen before the slide" (seed: Int, first: Slope) {
+  var now = Season.new(seed)
+  loop {
+    slope = Slope.all[(Int(first) + now.day * 4) % 9]
+    dig(edit now, slope, 12)
+    now.start_lifts()
+    for slid in now.slides {
+      clues = gather(now, slid)
+      expect clues.pits.all(clue => slid.day - 3 < clue.dug.day <= slid.day)
+      if clues.earlier_slide is some(earlier) {
+        expect earlier.day < slid.day and earlier.layer().grain == slid.layer().grain
+      }
+
+      // A finished pit on the slope itself always had the answer.
+      if slid.slope == slope { expect clues.pits[0].finding == :broke(slid.failure) }
+    }
+
+    if now.is_over() { break }
+    now.sleep()
+  }
+}
