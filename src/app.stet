@@ -10,6 +10,7 @@ pub type Screen =
   | map
   | pit(cursor: Size)  // The selected slope's pit, and the layer that's pointed at.
   | day(Tick)          // It stops at the last tick, until the player moves on.
+  | report(Size)       // One of today's slides.
 
 pub type App {
   pub readonly season: Season,
@@ -95,10 +96,19 @@ pub fn App.time(self) -> Tick? {
   if @season.phase is :evening { playback.last_tick } else { none }
 }
 
-// Skips to the evening, or goes on from there to the next dawn.
+// Skips to the evening, or goes on from there through the slides' reports to the next dawn.
 pub fn App.carry_on(edit self) {
-  if @is_playing() {
-    @screen = :day(playback.last_tick)
+  match @screen {
+    :map | :pit(_) => {}
+    :day(tick) if tick < playback.last_tick => @screen = :day(playback.last_tick)
+    :day(_) => @report_from(0)
+    :report(at) => @report_from(at + 1)
+  }
+}
+
+fn App.report_from(edit self, at: Size) {
+  if at < @season.slides.size {
+    @screen = :report(at)
   } else if not @season.is_over() {
     @season.sleep()
     @screen = :map

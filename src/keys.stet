@@ -15,7 +15,7 @@ pub fn handle(edit state: App) {
   match state.screen {
     :map => on_map(edit state)
     :pit(_) => in_pit(edit state)
-    :day(_) => in_day(edit state)
+    :day(_) | :report(_) => in_day(edit state)
   }
 
   if typed('q') { ui.quit() }
@@ -79,6 +79,9 @@ pub fn hints(state: App) -> List<(Str, Str)> {
       ("q", "quit"),
     ]
     :pit(_) => [("t", "tap"), ("↑↓", "layer"), ("o", "open"), ("c", "close"), ("Enter", "map")]
-    :day(_) => [("Enter", if state.is_playing() { "skip" } else { "carry on" }), ("q", "quit")]
+    :day(_) | :report(_) => [
+      ("Enter", if state.is_playing() { "skip" } else { "carry on" }),
+      ("q", "quit"),
+    ]
   }
 }

@@ -158,10 +158,9 @@ pub fn status(now: Season, slope: Slope) -> Run {
 pub fn draw(edit frame: Frame, now: Season, selected: Slope, time: Tick?) {
   if frame.columns == 0 or frame.rows == 0 { return }
 
-  draw_ground(
-    edit frame,
-    if time is some(tick) { F64(tick) / F64(playback.last_tick) } else { 0.0 },
-  )
+  // The light moves only on the hour, since each move repaints every cell of the map.
+  hour = (time else 0) / playback.ticks_per_hour
+  draw_ground(edit frame, F64(hour * playback.ticks_per_hour) / F64(playback.last_tick))
   for slope in Slope.all { draw_trail(edit frame, slope, now.is_open(slope)) }
   if time is some(tick) { draw_day(edit frame, now, tick) }
   for slope in Slope.all { draw_sign(edit frame, now, slope, selected, time) }

@@ -39,3 +39,17 @@ pub fn blank(columns: Int, rows: Int) -> Frame {
 }
 
 pub fn dollars(amount: Int) -> Text { "${amount.with_commas()}" }
+
+pub type Paragraph = List<Run>
+
+pub fn bullet(paragraph: Paragraph) -> Paragraph { [run("• ", gold)] + paragraph }
+
+// Wraps paragraphs to `width`, and writes them one under another.
+pub fn write(edit frame: Frame, column: Int, top: Int, width: Int, paragraphs: [Paragraph]) {
+  var row = top
+  for paragraph in paragraphs {
+    lines = tui.wrap(paragraph, max(width, 1))
+    for at, line in lines { frame.put_row(column, row + at, line) }
+    row += max(lines.size, 1)
+  }
+}

@@ -4,7 +4,8 @@ import ./mountain { Slope }
 import ./season { Season }
 import ./slide { Slide }
 
-pub const last_tick = 42
+pub const ticks_per_hour = 6
+pub const last_tick = 7 * ticks_per_hour
 pub type Tick = Int where 0 <= it <= last_tick
 
 pub const tick_time = 100ms
@@ -12,7 +13,7 @@ pub const tick_time = 100ms
 // How many ticks a slide takes to run its length.
 const slide_ticks = 8
 
-pub fn clock(tick: Tick) -> Text { "{9 + tick / 6}:{tick % 6}0" }
+pub fn clock(tick: Tick) -> Text { "{9 + tick / ticks_per_hour}:{tick % ticks_per_hour}0" }
 
 // Spreads slides over the middle of the day, with time for each to finish.
 fn start_of(slid: Slide) -> Tick { 6 + (slid.day * 7 + Int(slid.slope) * 11) % 26 }

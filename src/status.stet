@@ -7,6 +7,7 @@ import ./mountain { Slope }
 import ./paint { dollars, run, strong }
 import ./pit_page
 import ./playback { Tick }
+import ./report_page
 import ./season { Season }
 
 pub fn draw_header(edit frame: Frame, state: App) {
@@ -41,6 +42,7 @@ pub fn news(state: App) -> List<Run> {
     :map => slope_facts(state.season, state.selected)
     :pit(_) => pit_page.reading(state.pit(), state.season.worst_jolt(state.selected))
     :day(tick) => if state.is_playing() { radio(state.season, tick) } else { evening(state.season) }
+    :report(at) => report_page.outcome(state.season.slides[at])
   }
 }
 

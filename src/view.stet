@@ -6,6 +6,7 @@ import ./keys
 import ./map
 import ./paint { run, strong }
 import ./pit_page
+import ./report_page
 import ./status
 import ./weather_log
 
@@ -18,21 +19,37 @@ fn draw(edit frame: Frame, state: App) {
   frame.put_frame(0, 0, paint.blank(frame.columns, frame.rows))
   status.draw_header(edit frame, state)
 
-  var body = paint.blank(frame.columns - weather_log.width, frame.rows - 3)
-  match state.screen {
-    :map | :day(_) => map.draw(edit body, state.season, state.selected, state.time())
-    :pit(cursor) =>
-      pit_page.draw(edit body, state.pit(), cursor, map.status(state.season, state.selected))
-  }
-
+  var body = paint.blank(frame.columns, frame.rows - 3)
+  draw_body(edit body, state)
   frame.put_frame(0, 1, body)
-
-  var log = paint.blank(weather_log.width, body.rows)
-  weather_log.draw(edit log, state.season, state.log_top(), state.layer_in_focus())
-  frame.put_frame(body.columns, 1, log)
 
   frame.put_row(1, frame.rows - 2, status.news(state))
   draw_hints(edit frame, state)
+}
+
+fn draw_body(edit body: Frame, state: App) {
+  now = state.season
+  match state.screen {
+    :map | :day(_) => beside_log(
+      edit body,
+      state,
+      (edit left) => map.draw(edit left, now, state.selected, state.time()),
+    )
+    :pit(cursor) => beside_log(edit body, state, (edit left) => {
+      pit_page.draw(edit left, state.pit(), cursor, map.status(now, state.selected))
+    })
+    :report(at) => report_page.draw(edit body, now, now.slides[at])
+  }
+}
+
+fn beside_log(edit body: Frame, state: App, draw_left: fn(edit Frame)) {
+  var left = paint.blank(body.columns - weather_log.width, body.rows)
+  draw_left(edit left)
+  body.put_frame(0, 0, left)
+
+  var log = paint.blank(weather_log.width, body.rows)
+  weather_log.draw(edit log, state.season, state.log_top(), state.layer_in_focus())
+  body.put_frame(left.columns, 0, log)
 }
 
 fn draw_hints(edit frame: Frame, state: App) {

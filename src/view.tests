@@ -131,3 +131,43 @@ test "a deep crumble isn't called solid" {
   expect game.press("2d" + "t".repeat(12)).contains("A similar slope may have a slab.")
   expect game.press("\r").contains("open   loose")
 }
+
+test "a slide's report shows the layer that failed, and the player's own pits" {
+  var game = Game.new(12)
+  screen = game.press("3d" + "t".repeat(12) + "1dtt\r4cs\r\r")
+  expect screen.contains("Icebox at dawn") and screen.contains("▶ 56 ^^^^^^^^^^   sugar     POP 4")
+  expect screen.contains("The sugar grown by frost on Dec 5-10.")
+  expect screen.contains("46 cm of snow")
+  expect screen.contains("Your Cornice Bowl pit today broke")
+    and screen.contains("stopped at 2 taps")
+  expect screen.contains("A small slide on an open run: 1 strike")
+  expect game.press("\r").contains("Dec 15")
+}
+
+test "every slide gets a report, and all of it fits the screen" {
+  seed = each(0..4)
+  var game = Game.new(seed), reports = 0
+
+  // The cheap runs stay open, so that the slides are of both kinds and the season is a long one.
+  _ = game.press("C6o7o9o")
+  while not game.state.season.is_over() {
+    _ = game.press("1dtttttttttttt3dtt2dtttttttt\rs\r")
+    for slid in copy game.state.season.slides {
+      screen = game.press("\r")
+      expect screen.contains("{slid.slope.title} at dawn")
+      expect screen.lines().any(line => {
+        line.starts_with("▶")
+          and line.contains("{slid.layer().grain.title}")
+          and line.contains("POP")
+      })
+
+      text = report_page.report(game.state.season, slid)
+      expect text.sum(paragraph => max(tui.wrap(paragraph, 42).size, 1)) <= 21
+      reports += 1
+    }
+
+    _ = game.press("\r")
+  }
+
+  expect reports > 0
+}

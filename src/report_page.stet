@@ -1,0 +1,125 @@
+// The report on a slide: the column as it stood at dawn, the layer that failed, and the clues.
+import extra/tui { Frame, Run }
+import ./calendar
+import ./clues { Clues, PitClue }
+import ./column
+import ./paint { Paragraph, run, strong }
+import ./pit { Pit }
+import ./season { Season }
+import ./slide { Slide }
+import ./snow { Grain }
+
+const max_pit_clues = 3
+
+pub fn draw(edit frame: Frame, now: Season, slid: Slide) {
+  var left = paint.blank(if frame.columns >= 100 { 52 } else { 36 }, frame.rows - 2)
+  dawn = Pit { slope: slid.slope, day: slid.day, column: slid.column, taps: slid.failure.tap }
+  column.draw(edit left, dawn, slid.failure.layer)
+  frame.put_row(1, 0, [strong(slid.slope.title), run(" at dawn", paint.gray)])
+  frame.put(2, 1, "cm", paint.ink(paint.gray))
+  frame.put_frame(0, 2, left)
+
+  width = min(frame.columns - left.columns - 2, 64)
+  paint.write(edit frame, left.columns + 1, 0, width, report(now, slid))
+}
+
+pub fn report(now: Season, slid: Slide) -> List<Paragraph> {
+  heading: List<Paragraph> = [
+    [strong("The layer that failed", paint.gold)],
+    layer_story(slid),
+    [],
+    [strong("The clues", paint.gold)],
+  ]
+  heading + clue_list(clues.gather(now, slid), slid).map(clue => paint.bullet(clue))
+}
+
+fn clue_list(found: Clues, slid: Slide) -> List<Paragraph> {
+  var lines: List<Paragraph> = [
+    [run("A pit here would have shown "), column.break_tag(slid.failure), run(".")],
+    [run(load_story(found))],
+  ]
+  if found.earlier_slide is some(earlier) {
+    lines.push([run("It slid on {earlier.slope.title} on {calendar.date(earlier.day)}.")])
+  }
+
+  if found.pits.is_empty() {
+    lines.push([
+      run("You dug no pit here, or on a similar slope, in the last {clues.recent_days} days."),
+    ])
+  }
+
+  lines + found.pits.first_items(max_pit_clues).map(clue => pit_story(clue, slid))
+}
+
+table origin(grain: Grain) -> Str {
+  :powder    => "that fell"
+  :settled   => "snow that fell"
+  :wind_slab => "that blew in"
+  :crust     => "left by sun or rain"
+  :sugar     => "grown by frost"
+}
+
+fn layer_story(slid: Slide) -> Paragraph {
+  layer = slid.layer()
+  buried = slid.column.buried_on(slid.failure.layer) else panic("a layer that slid had snow on it")
+  [
+    run("The "),
+    column.grain_name(layer.grain),
+    run(" {origin(layer.grain)} on {calendar.dates(layer.first_day, layer.last_day)}."),
+    run(" It was buried on {calendar.date(buried)}, and had {slid.depth()} cm on top."),
+  ]
+}
+
+fn load_story(found: Clues) -> Text {
+  var loads = List<Text>()
+  if found.snow > 0 { loads.push("{found.snow} cm of snow") }
+  if found.rain > 0 { loads.push("{found.rain} mm of rain") }
+  if found.was_wind_loaded { loads.push("a loading wind") }
+  if loads.is_empty() {
+    return "It had no new load in {clues.recent_days} days, but hadn't healed."
+  }
+
+  "In {clues.recent_days} days the slope had {listed(loads)}."
+}
+
+fn listed(items: [Text]) -> Text {
+  if items.size < 3 { return items.join(" and ") }
+  "{items[..items.size - 1].join(", ")} and {items[items.size - 1]}"
+}
+
+fn pit_story(clue: PitClue, slid: Slide) -> Paragraph {
+  when = if clue.dug.day == slid.day { "today" } else { "on {calendar.date(clue.dug.day)}" }
+  opening = run("Your {clue.dug.slope.title} pit {when} ")
+  match clue.finding {
+    :broke(seen) if seen.pops => [
+      opening,
+      run("broke on this layer: "),
+      column.break_tag(seen),
+      run("."),
+    ]
+    :broke(seen) => [opening, run("crumbled on this layer at tap {seen.tap}.")]
+    :held(pit.max_taps) => [opening, run("had this layer, but there it held.")]
+    :held(taps) => [
+      opening,
+      run("had this layer, but you stopped at {taps.with_noun("tap", "taps")}."),
+    ]
+    :unburied => [opening, run("had this layer on the surface.")]
+    :absent => [opening, run("didn't have this layer.")]
+  }
+}
+
+// The line under the report.
+pub fn outcome(slid: Slide) -> List<Run> {
+  size = slid.severity()
+  if not slid.was_open {
+    return [strong("A {size.title} slide, and nobody under it. Good call.", paint.green)]
+  }
+
+  cost = season.strikes_for(size).with_noun("strike", "strikes")
+  [
+    strong(
+      "A {size.title} slide on an open run: {cost}, and the run's takings are lost.",
+      paint.red,
+    ),
+  ]
+}
