@@ -11,6 +11,7 @@ pub type Screen =
   | pit(cursor: Size)  // The selected slope's pit, and the layer that's pointed at.
   | day(Tick)          // It stops at the last tick, until the player moves on.
   | report(Size)       // One of today's slides.
+  | ending
 
 pub type App {
   pub readonly season: Season,
@@ -99,7 +100,7 @@ pub fn App.time(self) -> Tick? {
 // Skips to the evening, or goes on from there through the slides' reports to the next dawn.
 pub fn App.carry_on(edit self) {
   match @screen {
-    :map | :pit(_) => {}
+    :map | :pit(_) | :ending => {}
     :day(tick) if tick < playback.last_tick => @screen = :day(playback.last_tick)
     :day(_) => @report_from(0)
     :report(at) => @report_from(at + 1)
@@ -109,8 +110,15 @@ pub fn App.carry_on(edit self) {
 fn App.report_from(edit self, at: Size) {
   if at < @season.slides.size {
     @screen = :report(at)
-  } else if not @season.is_over() {
+  } else if @season.is_over() {
+    @screen = :ending
+  } else {
     @season.sleep()
     @screen = :map
   }
 }
+
+pub fn App.replay_winter(edit self) { self = App.new(@season.seed) }
+
+// Any seed will do, so the last one wraps round to the first.
+pub fn App.next_winter(edit self) { self = App.new(@season.seed +% 1) }

@@ -16,6 +16,7 @@ pub fn handle(edit state: App) {
     :map => on_map(edit state)
     :pit(_) => in_pit(edit state)
     :day(_) | :report(_) => in_day(edit state)
+    :ending => at_ending(edit state)
   }
 
   if typed('q') { ui.quit() }
@@ -41,6 +42,11 @@ fn in_pit(edit state: App) {
 fn in_day(edit state: App) {
   if state.is_playing() and ui.every("day", playback.tick_time) { state.tick() }
   if ui.is_pressed(:enter) { state.carry_on() }
+}
+
+fn at_ending(edit state: App) {
+  if typed('n') { state.next_winter() }
+  if typed('r') { state.replay_winter() }
 }
 
 fn choose_slope(edit state: App) {
@@ -79,6 +85,7 @@ pub fn hints(state: App) -> List<(Str, Str)> {
       ("q", "quit"),
     ]
     :pit(_) => [("t", "tap"), ("↑↓", "layer"), ("o", "open"), ("c", "close"), ("Enter", "map")]
+    :ending => [("n", "next winter"), ("r", "replay this one"), ("q", "quit")]
     :day(_) | :report(_) => [
       ("Enter", if state.is_playing() { "skip" } else { "carry on" }),
       ("q", "quit"),

@@ -39,6 +39,8 @@ pub type Season {
   pub readonly income: Int = 0,
   pub readonly full_income: Int = 0,  // What the runs would have earned with no closures or slides.
   pub readonly strikes: Int = 0,
+  pub readonly closures: Int = 0,  // One for each day that each run was closed.
+  saves: Int = 0,                  // The closures of runs that would have slid if they'd been open.
 }
   claim @winter.size == calendar.closing_day + 1
   // There's time for only three pits.
@@ -164,6 +166,11 @@ fn Season.run(edit self, slope: Slope) {
   claim if not @open[Int(slope)] { @income == old @income and @strikes == old @strikes }
 
   @full_income += @takings(slope)
+  if not @is_open(slope) {
+    @closures += 1
+    if @release(slope, is_open: true) is not none { @saves += 1 }
+  }
+
   if @release(slope, @is_open(slope)) is some(slid) {
     if slid.was_open { @strikes += strikes_for(slid.severity()) }
     @slides.push(slid)
@@ -207,4 +214,33 @@ pub fn Season.sleep(edit self) {
   @past_pits.append(replace(edit @pits, []))
   @past_slides.append(replace(edit @slides, []))
   (@day, @phase, @snow) = (tomorrow, :dawn, packs)
+}
+
+// This would give away the snow, so it's kept until the end.
+pub fn Season.count_saves(self) -> Int {
+  require @is_over()
+
+  @saves
+}
+
+// The income so far, as a share of what the runs could have earned.
+pub fn Season.income_percent(self) -> Int {
+  if @full_income == 0 { 100 } else { @income * 100 / @full_income }
+}
+
+// The shares of the full income that earn each verdict.
+pub const break_even_percent = 60
+pub const respected_percent = 70
+pub const legend_percent = 80
+
+pub type Verdict = dismissed | bankrupt | kept_on | respected | legend
+
+pub fn Season.verdict(self) -> Verdict {
+  claim (result is :dismissed) == (@strikes >= 5)
+
+  if @is_career_over() { return :dismissed }
+  percent = @income_percent()
+  if percent < break_even_percent { return :bankrupt }
+  if percent < respected_percent { return :kept_on }
+  if percent < legend_percent { :respected } else { :legend }
 }

@@ -47,6 +47,7 @@ test "closing that run costs only its takings" {
   season.set_open(:icebox, false)
   season.start_lifts()
   expect season.income == 18_000 and season.strikes == 0 and not season.is_over()
+  expect season.closures == 1 and season.saves == 1
 }
 
 test "the next morning has fresh pits, and the snow that the slide left" {
@@ -79,4 +80,15 @@ test "a mountain that never opens reaches February with no strikes and no income
   }
 
   expect season.day == calendar.closing_day and season.strikes == 0 and season.income == 0
+  expect season.verdict() == :bankrupt and season.count_saves() < season.closures
+}
+
+test "the verdict goes by the share of the full income, unless the career is over" {
+  verdicts = [599, 600, 699, 700, 799, 800].map(income => {
+    Season { ..with_trap(30), income, full_income: 1000, strikes: 4 }.verdict()
+  })
+
+  expect verdicts == [:bankrupt, :kept_on, :kept_on, :respected, :respected, :legend]
+  expect Season { ..with_trap(30), income: 1000, full_income: 1000, strikes: 5 }.verdict()
+    == :dismissed
 }

@@ -29,11 +29,22 @@ pub fn draw_header(edit frame: Frame, state: App) {
   strikes = min(playback.strikes(now, tick), season.max_strikes)
   score = [
     strong(dollars(playback.income(now, tick)), paint.green, paint.panel),
+    run(
+      share(state),
+      if now.income_percent() < season.break_even_percent { paint.red } else { paint.gray },
+      paint.panel,
+    ),
     run("  strikes ", paint.gray, paint.panel),
     strong("X".repeat(strikes), paint.red, paint.panel),
     run("-".repeat(season.max_strikes - strikes), paint.gray, paint.panel),
   ]
   frame.put_row(frame.columns - tui.row_width(score) - 1, 0, score)
+}
+
+// The day's share is held back until the day has been seen.
+fn share(state: App) -> Text {
+  if state.is_playing() { return "" }
+  " {state.season.income_percent()}%, need {season.break_even_percent}%"
 }
 
 pub fn news(state: App) -> List<Run> {
@@ -43,6 +54,7 @@ pub fn news(state: App) -> List<Run> {
     :pit(_) => pit_page.reading(state.pit(), state.season.worst_jolt(state.selected))
     :day(tick) => if state.is_playing() { radio(state.season, tick) } else { evening(state.season) }
     :report(at) => report_page.outcome(state.season.slides[at])
+    :ending => []
   }
 }
 

@@ -2,9 +2,10 @@
 import extra/term_ui as ui
 import extra/tui { Frame, Run }
 import ./app { App }
+import ./ending_page
 import ./keys
 import ./map
-import ./paint { run, strong }
+import ./paint { Paragraph, run, strong }
 import ./pit_page
 import ./report_page
 import ./status
@@ -39,7 +40,21 @@ fn draw_body(edit body: Frame, state: App) {
       pit_page.draw(edit left, state.pit(), cursor, map.status(now, state.selected))
     })
     :report(at) => report_page.draw(edit body, now, now.slides[at])
+    :ending => draw_page(edit body, ending_page.text(now))
   }
+}
+
+const page_width = 76
+
+fn draw_page(edit body: Frame, text: [Paragraph]) {
+  width = min(body.columns - 2, page_width)
+  paint.write(
+    edit body,
+    (body.columns - width) / 2,
+    max((body.rows - text.size) / 3, 0),
+    width,
+    text,
+  )
 }
 
 fn beside_log(edit body: Frame, state: App, draw_left: fn(edit Frame)) {

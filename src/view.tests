@@ -171,3 +171,24 @@ test "every slide gets a report, and all of it fits the screen" {
 
   expect reports > 0
 }
+
+fn Game.play_out(edit self) -> Text {
+  while @state.screen is not :ending { _ = @press("s\r\r") }
+  @press("")
+}
+
+test "opening everything ends the career, and the winter can be played again" {
+  var game = Game.new(12)
+  screen = game.play_out()
+  expect screen.contains("Your career is over") and screen.contains("strikes XXXXX")
+  expect game.press("r").contains("day 1/63") and game.state.season.seed == 12
+}
+
+test "closing everything lasts until spring, and ruins the area" {
+  var game = Game.new(Int.max_value())
+  _ = game.press("C")
+  screen = game.play_out()
+  expect screen.contains("Sun Feb 14") and screen.contains("can't pay its bills")
+  expect screen.contains("$0 0%, need 60%") and screen.contains("Closures  567")
+  expect game.press("n").contains("day 1/63") and game.state.season.seed != Int.max_value()
+}
