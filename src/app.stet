@@ -13,10 +13,14 @@ pub type Screen =
   | report(Size)       // One of today's slides.
   | ending
 
+// Either of these covers the screen, and holds up the day, until it's dismissed.
+pub type Overlay = handbook | quit_question
+
 pub type App {
   pub readonly season: Season,
   pub readonly selected: Slope = :raven_chute,
   pub readonly screen: Screen = :map,
+  pub overlay: Overlay? = none,
   pub readonly notice: Text = "",  // Why the last key did nothing.
   log_scroll: Size = 0,            // How many days back the weather log starts.
 }
@@ -117,6 +121,9 @@ fn App.report_from(edit self, at: Size) {
     @screen = :map
   }
 }
+
+// Whether quitting now would lose a season that's under way.
+pub fn App.has_progress(self) -> Bool { @season.full_income > 0 and @screen is not :ending }
 
 pub fn App.replay_winter(edit self) { self = App.new(@season.seed) }
 

@@ -12,6 +12,29 @@ pub fn handle(edit state: App) {
     false
   })
 
+  match state.overlay {
+    none => on_screen(edit state)
+    some(:handbook) => in_handbook(edit state)
+    some(:quit_question) => asked_to_quit(edit state)
+  }
+}
+
+fn in_handbook(edit state: App) {
+  if ui.is_pressed(:enter) or ui.is_pressed(:escape) or typed('?') { state.overlay = none }
+  if typed('q') { quit(edit state) }
+}
+
+// A season isn't saved, so leaving one that's under way takes a second key.
+fn quit(edit state: App) {
+  if state.has_progress() { state.overlay = :quit_question } else { ui.quit() }
+}
+
+fn asked_to_quit(edit state: App) {
+  if typed('y') { ui.quit() }
+  if typed('n') or ui.is_pressed(:escape) { state.overlay = none }
+}
+
+fn on_screen(edit state: App) {
   match state.screen {
     :map => on_map(edit state)
     :pit(_) => in_pit(edit state)
@@ -19,7 +42,8 @@ pub fn handle(edit state: App) {
     :ending => at_ending(edit state)
   }
 
-  if typed('q') { ui.quit() }
+  if typed('?') { state.overlay = :handbook }
+  if typed('q') { quit(edit state) }
 }
 
 fn on_map(edit state: App) {
@@ -74,6 +98,9 @@ fn scroll_log(edit state: App) {
 
 // The keys to list at the foot of the screen, each with what it does.
 pub fn hints(state: App) -> List<(Str, Str)> {
+  if state.overlay is some(:handbook) { return [("Enter", "go on patrol"), ("q", "quit")] }
+  if state.overlay is some(:quit_question) { return [("y", "quit"), ("n", "stay")] }
+
   match state.screen {
     :map => [
       ("1-9", "slope"),
@@ -82,6 +109,7 @@ pub fn hints(state: App) -> List<(Str, Str)> {
       ("c", "close"),
       ("s", "start lifts"),
       ("↑↓", "log"),
+      ("?", "help"),
       ("q", "quit"),
     ]
     :pit(_) => [("t", "tap"), ("↑↓", "layer"), ("o", "open"), ("c", "close"), ("Enter", "map")]

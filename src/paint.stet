@@ -44,6 +44,11 @@ pub type Paragraph = List<Run>
 
 pub fn bullet(paragraph: Paragraph) -> Paragraph { [run("• ", gold)] + paragraph }
 
+// How many rows `write` takes for these paragraphs.
+pub fn height(paragraphs: [Paragraph], width: Int) -> Int {
+  paragraphs.sum(paragraph => max(tui.wrap(paragraph, max(width, 1)).size, 1))
+}
+
 // Wraps paragraphs to `width`, and writes them one under another.
 pub fn write(edit frame: Frame, column: Int, top: Int, width: Int, paragraphs: [Paragraph]) {
   var row = top

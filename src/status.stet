@@ -48,6 +48,11 @@ fn share(state: App) -> Text {
 }
 
 pub fn news(state: App) -> List<Run> {
+  if state.overlay is some(:handbook) { return [] }
+  if state.overlay is some(:quit_question) {
+    return [strong("Leave the mountain? The season won't be saved.", paint.gold)]
+  }
+
   if not state.notice.is_empty() { return [strong(state.notice, paint.gold)] }
   match state.screen {
     :map => slope_facts(state.season, state.selected)

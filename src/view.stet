@@ -3,6 +3,7 @@ import extra/term_ui as ui
 import extra/tui { Frame, Run }
 import ./app { App }
 import ./ending_page
+import ./handbook
 import ./keys
 import ./map
 import ./paint { Paragraph, run, strong }
@@ -29,6 +30,8 @@ fn draw(edit frame: Frame, state: App) {
 }
 
 fn draw_body(edit body: Frame, state: App) {
+  if state.overlay is some(:handbook) { return draw_page(edit body, handbook.text()) }
+
   now = state.season
   match state.screen {
     :map | :day(_) => beside_log(
@@ -48,13 +51,8 @@ const page_width = 76
 
 fn draw_page(edit body: Frame, text: [Paragraph]) {
   width = min(body.columns - 2, page_width)
-  paint.write(
-    edit body,
-    (body.columns - width) / 2,
-    max((body.rows - text.size) / 3, 0),
-    width,
-    text,
-  )
+  top = max((body.rows - paint.height(text, width)) / 2, 0)
+  paint.write(edit body, (body.columns - width) / 2, top, width, text)
 }
 
 fn beside_log(edit body: Frame, state: App, draw_left: fn(edit Frame)) {

@@ -162,7 +162,7 @@ test "every slide gets a report, and all of it fits the screen" {
       })
 
       text = report_page.report(game.state.season, slid)
-      expect text.sum(paragraph => max(tui.wrap(paragraph, 42).size, 1)) <= 21
+      expect paint.height(text, 42) <= 21
       reports += 1
     }
 
@@ -191,4 +191,24 @@ test "closing everything lasts until spring, and ruins the area" {
   expect screen.contains("Sun Feb 14") and screen.contains("can't pay its bills")
   expect screen.contains("$0 0%, need 60%") and screen.contains("Closures  567")
   expect game.press("n").contains("day 1/63") and game.state.season.seed != Int.max_value()
+}
+
+test "the handbook fits the screen, and holds up the day" {
+  var game = Game.new(quiet_start)
+  screen = game.press("s?")
+  expect screen.contains("MORNING SKI PATROL") and screen.contains("only for play.")
+  expect game.wait(20).contains("9:00") and game.press("\r").contains("Weather log")
+}
+
+test "the handbook's taps are the ones that the slopes get" {
+  now = App.new(quiet_start).season
+  expect [Slope.owl_woods, :icebox, :raven_chute].map(slope => now.worst_jolt(slope)) == [5, 6, 7]
+}
+
+test "q asks first, if there's a season to lose" {
+  var game = Game.new(quiet_start)
+  expect game.press("s\r\rq").contains("won't be saved") and not game.session.has_quit()
+  expect game.press("n").contains("day 2/63") and not game.session.has_quit()
+  _ = game.press("qy")
+  expect game.session.has_quit()
 }

@@ -1,0 +1,56 @@
+// The patrol handbook, which opens the game. It has to fit in 76 columns and 21 rows.
+import ./column { grain_name }
+import ./paint { Paragraph, run, strong }
+import ./season
+import ./snow { Grain }
+
+table about(grain: Grain) -> Str {
+  :powder    => "New snow. Weak when it's first buried, and sound in a few days."
+  :wind_slab => "Packed by wind onto slopes that face away from it. A heavy load."
+  :crust     => "Left by sun on south slopes, or by rain. New snow slips on it."
+  :sugar     => "Grown by frost, most in shade. Each storm can wake it, for months."
+  :settled   => "Old snow that has knit together."
+}
+
+fn legend(grain: Grain) -> Paragraph {
+  [grain_name(grain), run(" ".repeat(10 - grain.title.size)), run(about(grain))]
+}
+
+pub fn text() -> List<Paragraph> {
+  opening: List<Paragraph> = [
+    [strong("MORNING SKI PATROL", paint.gold), run("  Nine weeks on the Ravenhorn", paint.gray)],
+    [],
+    [
+      run(
+        "Each dawn you have time for {season.pits_per_morning} pits. Dig, tap the column until it "
+      ),
+      run("breaks, and then open or close each run. Slopes marked "),
+      strong("≈", paint.gold),
+      run(" are like the one you chose, so its pit says something about them too."),
+    ],
+    [],
+  ]
+  closing: List<Paragraph> = [
+    [],
+    [
+      run("A "),
+      strong("POP", paint.red),
+      run(" is a slab letting go, and the sooner it comes, the likelier a slide. A run can slide "),
+      run("on a pop up to tap 5 if it's mellow, 6 if it's steep and 7 if it's sheer. "),
+      run("A busy day adds one to that, and pays double."),
+    ],
+    [],
+    [
+      run(
+        "Closed runs earn nothing, and the owners need {season.break_even_percent}% of the full income. "
+      ),
+      run("A slide on an open run is 1 strike, or 2 if it's 60 cm deep. "),
+      run(
+        "At {season.max_strikes} strikes your career is over, and one slide of 120 cm is enough."
+      ),
+    ],
+    [],
+    [run("O and C open and close every run. The snow is invented, and only for play.", paint.gray)],
+  ]
+  opening + Grain.all.map(grain => legend(grain)) + closing
+}
