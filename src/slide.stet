@@ -21,7 +21,7 @@ table pitch_jolt(pitch: Pitch) -> Int {
 }
 
 table traffic_jolt(traffic: Traffic) -> Int {
-  :closed   => -3
+  :closed   => -1
   :ordinary => 0
   :busy     => 1
 }

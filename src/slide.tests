@@ -21,7 +21,7 @@ test "weaker snow, a steeper pitch and more skiers each make a slide likelier" {
   expect [1, 3, 5, 7].map(tap => odds(:icebox, :ordinary, tap)) == [6, 4, 2, 0]
   expect [Slope.owl_woods, :icebox, :raven_chute].map(slope => odds(slope, :ordinary, 4))
     == [2, 3, 4]
-  expect Traffic.all.map(traffic => odds(:icebox, traffic, 3)) == [1, 4, 5]
+  expect Traffic.all.map(traffic => odds(:icebox, traffic, 3)) == [3, 4, 5]
   expect odds(:raven_chute, :busy, 8) == 1 and odds(:raven_chute, :busy, 9) == 0
 }
 
