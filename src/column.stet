@@ -36,7 +36,8 @@ fn share_rows(column: Snowpack, rows: Int) -> List<Int> {
   shares
 }
 
-// The snow above each break has slipped one cell further out of line, up to this many.
+// The snow above each break slips one cell out of line with the snow below it.
+const slips = [0, 1, 2, 1]
 const max_slip = 2
 
 const scale_width = 5
@@ -54,7 +55,7 @@ pub fn draw(edit frame: Frame, dug: Pit, cursor: Size) {
   hidden = max(shares.sum() - frame.rows, 0)
   var row = -(shares[cursor + 1..].sum() - frame.rows / 2).clamp(0, hidden)
   for at, layer in reverse dug.column.layers {
-    slip = min(dug.breaks().count(found => found.layer < at), max_slip)
+    slip = slips[dug.breaks().count(found => found.layer < at) % slips.size]
     Look { texture, color } = look(layer.grain)
     for line in row..row + shares[at] {
       frame.put(scale_width + slip, line, texture.repeat(width / 2), paint.ink(paint.night, color))

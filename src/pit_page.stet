@@ -3,6 +3,7 @@ import extra/tui { Frame, Run }
 import ./column
 import ./paint { run, strong }
 import ./pit { Pit, Swing }
+import ./slide
 
 const heading_rows = 3
 
@@ -37,20 +38,22 @@ fn tap_meter(dug: Pit) -> List<Run> {
 }
 
 // `margin` is how many more taps the worst of today could give than it took to pop the column.
-fn meaning(margin: Int) -> Str {
+fn meaning(margin: Int, depth: Int) -> Text {
+  size = slide.severity_of(depth).title
   if margin < 0 { return "Too stubborn to slide here today." }
-  if margin < 2 { return "A slide here is a long shot." }
-  if margin < 4 { "This could well slide." } else { "Expect this to slide." }
+  if margin < 2 { return "A {size} slide is a long shot." }
+  if margin < 4 { "A {size} slide is a real risk." } else { "Expect a {size} slide." }
 }
 
 // Says in a line what the tapping has shown.
 pub fn reading(dug: Pit, worst_jolt: Int) -> List<Run> {
   if dug.first_pop() is some(pop) {
+    depth = dug.column.depth_above(pop.layer)
     return [
       column.break_tag(pop),
       run(" on "),
       column.grain_name(dug.column.layers[pop.layer].grain),
-      run(", {dug.column.depth_above(pop.layer)} cm down. {meaning(worst_jolt - pop.tap)}"),
+      run(", {depth} cm down. {meaning(worst_jolt - pop.tap, depth)}"),
     ]
   }
 
@@ -66,5 +69,9 @@ pub fn reading(dug: Pit, worst_jolt: Int) -> List<Run> {
   [run("It only crumbles, with too little slab above it to slide. Keep tapping.")]
 }
 
-expect [-1, 0, 1, 2, 3, 4].map(margin => meaning(margin).first_bytes(6))
-  == ["Too st", "A slid", "A slid", "This c", "This c", "Expect"]
+test "a pop is judged by its margin, and by the size of the slide it would make" {
+  expect meaning(-1, 200) == "Too stubborn to slide here today."
+  expect meaning(each(0, 1), 200) == "A huge slide is a long shot."
+  expect meaning(each(2, 3), 60) == "A large slide is a real risk."
+  expect meaning(4, 30) == "Expect a small slide."
+}

@@ -39,6 +39,11 @@ pub table Severity | title: Str | least_depth: Int {
   huge             | "huge"     | 120
 }
 
+pub fn severity_of(depth: Int) -> Severity {
+  if depth >= Severity.huge.least_depth { return :huge }
+  if depth >= Severity.large.least_depth { :large } else { :small }
+}
+
 // `column` is the slope's snow at dawn, before it slid.
 pub type Slide {
   pub readonly slope: Slope,
@@ -82,10 +87,7 @@ pub fn Slide.layer(self) -> Layer { @column.layers[@failure.layer] }
 
 pub fn Slide.depth(self) -> Int { @column.depth_above(@failure.layer) }
 
-pub fn Slide.severity(self) -> Severity {
-  if @depth() >= Severity.huge.least_depth { return :huge }
-  if @depth() >= Severity.large.least_depth { :large } else { :small }
-}
+pub fn Slide.severity(self) -> Severity { severity_of(@depth()) }
 
 // The slide takes the failed layer with it, and everything above.
 pub fn Slide.snow_left(self) -> Snowpack { Snowpack { layers: @column.layers[..@failure.layer] } }
