@@ -15,7 +15,7 @@ table letter(verdict: Verdict) -> Letter {
   :bankrupt  => Letter {
     title: "The Ravenhorn can't pay its bills",
     color: paint.red,
-    body: "You reached spring with your name intact, but the closures have emptied the till.",
+    body: "You saw the season out with your name intact, but the closures have emptied the till.",
   }
   :kept_on   => Letter {
     title: "You're kept on",

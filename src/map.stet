@@ -54,7 +54,7 @@ const closed_piste = paint.bold(:rgb(255, 220, 214), :rgb(176, 52, 60))
 const debris = paint.ink(:rgb(70, 76, 100), :rgb(226, 230, 240))
 const cloud = paint.ink(:rgb(190, 200, 220), :rgb(255, 255, 255))
 
-fn draw_ground(edit frame: Frame, daytime: F64) {
+pub fn draw_ground(edit frame: Frame, daytime: F64) {
   for row in 0..frame.rows {
     for column in 0..frame.columns {
       (glyph, style) = terrain.cell(center_of(frame, column, row), daytime)

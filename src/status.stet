@@ -16,11 +16,7 @@ pub fn draw_header(edit frame: Frame, state: App) {
   moment = state.time().map(tick => playback.clock(tick)) else "pits left {now.pits_left()}"
   frame.put_row(1, 0, [
     strong("{calendar.weekday(now.day)} {calendar.date(now.day)}", paint.white, paint.panel),
-    run(
-      "  day {now.day - calendar.opening_day + 1}/{calendar.season_days}",
-      paint.gray,
-      paint.panel,
-    ),
+    run("  {now.day - calendar.opening_day + 1}/{calendar.season_days}", paint.gray, paint.panel),
     run("  {moment}", paint.white, paint.panel),
     strong(if now.is_busy() { "  busy" } else { "" }, paint.gold, paint.panel),
   ])

@@ -43,7 +43,7 @@ fn draw_body(edit body: Frame, state: App) {
       pit_page.draw(edit left, state.pit(), cursor, map.status(now, state.selected))
     })
     :report(at) => report_page.draw(edit body, now, now.slides[at])
-    :ending => draw_page(edit body, ending_page.text(now))
+    :ending => draw_card(edit body, ending_page.text(now))
   }
 }
 
@@ -53,6 +53,16 @@ fn draw_page(edit body: Frame, text: [Paragraph]) {
   width = min(body.columns - 2, page_width)
   top = max((body.rows - paint.height(text, width)) / 2, 0)
   paint.write(edit body, (body.columns - width) / 2, top, width, text)
+}
+
+const card_width = 58
+
+// Lays a card over the mountain at dusk.
+fn draw_card(edit body: Frame, text: [Paragraph]) {
+  map.draw_ground(edit body, 1.0)
+  var card = paint.blank(min(body.columns, card_width), paint.height(text, card_width - 4) + 2)
+  paint.write(edit card, 2, 1, card.columns - 4, text)
+  body.put_frame((body.columns - card.columns) / 2, max((body.rows - card.rows) / 2, 0), card)
 }
 
 fn beside_log(edit body: Frame, state: App, draw_left: fn(edit Frame)) {

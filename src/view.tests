@@ -1,4 +1,5 @@
 // A Session runs the view with no terminal.
+import ./calendar
 import ./mountain { Slope }
 import ./playback
 
@@ -28,7 +29,7 @@ const left = "\x1b[D"
 
 test "the map shows every run's whole name" {
   screen = screen_after("")
-  expect screen.contains("Mon Dec 14  day 1/63")
+  expect screen.contains("Mon Dec 14  1/63")
   for slope in Slope.all { expect screen.contains("{slope.number()} {slope.title}") }
 }
 
@@ -95,7 +96,7 @@ test "the day unfolds by itself, and waits in the evening" {
   noon = game.wait(21)
   expect noon.contains("12:30") and noon.contains("$8,000") and noon.contains("●")
   expect game.wait(60).contains("No slides today. The runs took $16,000, and closures cost $4,000.")
-  expect game.press("\r").contains("Tue Dec 15  day 2/63  pits left 3")
+  expect game.press("\r").contains("Tue Dec 15  2/63  pits left 3")
 }
 
 test "nothing can be dug, opened or closed once the lifts have started" {
@@ -181,7 +182,7 @@ test "opening everything ends the career, and the winter can be played again" {
   var game = Game.new(12)
   screen = game.play_out()
   expect screen.contains("Your career is over") and screen.contains("strikes XXXXX")
-  expect game.press("r").contains("day 1/63") and game.state.season.seed == 12
+  expect game.press("r").contains(" 1/63") and game.state.season.seed == 12
 }
 
 test "closing everything lasts until spring, and ruins the area" {
@@ -190,7 +191,7 @@ test "closing everything lasts until spring, and ruins the area" {
   screen = game.play_out()
   expect screen.contains("Sun Feb 14") and screen.contains("can't pay its bills")
   expect screen.contains("$0 0%, need 60%") and screen.contains("Closures  567")
-  expect game.press("n").contains("day 1/63") and game.state.season.seed != Int.max_value()
+  expect game.press("n").contains(" 1/63") and game.state.season.seed != Int.max_value()
 }
 
 test "the handbook fits the screen, and holds up the day" {
@@ -208,7 +209,15 @@ test "the handbook's taps are the ones that the slopes get" {
 test "q asks first, if there's a season to lose" {
   var game = Game.new(quiet_start)
   expect game.press("s\r\rq").contains("won't be saved") and not game.session.has_quit()
-  expect game.press("n").contains("day 2/63") and not game.session.has_quit()
+  expect game.press("n").contains(" 2/63") and not game.session.has_quit()
   _ = game.press("qy")
   expect game.session.has_quit()
+}
+
+test "the header has room for everything late in the season" {
+  var game = Game.new(3)
+  _ = game.press("C8o7o6o9o")
+  while game.state.season.day < calendar.closing_day { _ = game.press("s\r\r\r\r\r") }
+  header = game.press("").lines()[0]
+  expect header.contains("Sun Feb 14  63/63  pits left 3  busy   ") and header.contains("need 60%")
 }
