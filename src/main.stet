@@ -1,4 +1,4 @@
-// ski-patrol [--seed N]
+// ski-patrol [WINTER]
 //
 // Plays Morning Ski Patrol on the terminal.
 import cli
@@ -11,10 +11,10 @@ import ./view
 
 // Dig pits at dawn, read the snow, and decide which slopes to open.
 data Options {
-  seed: Int?,  // play winter N, which has the same weather every time
+  seed: Int?,  // the number of a winter, which has the same weather every time
 }
 
-Options is cli.Cli { seed as "--seed N" }
+Options is cli.Cli { seed as "WINTER" }
 
 // A winter that's picked at random has a number that's short enough to pass on.
 const random_seeds = 1_000_000

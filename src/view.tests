@@ -221,3 +221,35 @@ test "the header has room for everything late in the season" {
   header = game.press("").lines()[0]
   expect header.contains("Sun Feb 14  63/63  pits left 3  busy   ") and header.contains("need 60%")
 }
+
+type Keystrokes = List<u8> where it.size <= 60
+type Extent = Int where 0 <= it <= 130
+
+test "no keys break the game, on a screen of any size" (
+  seed: Int,
+  choices: Keystrokes,
+  columns: Extent,
+  rows: Extent,
+) {
+  var game = Game.new(seed, (columns, rows / 3))
+  _ = game.press("")
+  for choice in choices {
+    events = game.session.active_events()
+    game.session.send_event(events[choice % events.size])
+    _ = game.wait(Int(choice % 2))
+    if game.session.has_quit() { break }
+
+    // Decisions are offered only at dawn.
+    expect (game.state.screen is :map | :pit(_)) == (game.state.season.phase is :dawn)
+  }
+}
+
+test "every screen can be drawn in a tiny terminal and in a huge one" {
+  var game = Game.new(12, each((0, 0), (1, 1), (20, 4), (29, 5), (40, 12), (300, 90)))
+  for typed in ["?", "\r", "2d", "tttt", down, "\rs", "\r", "\r", "q", "n"] {
+    _ = game.press(typed)
+  }
+
+  _ = game.play_out()
+  expect game.state.season.is_career_over()
+}

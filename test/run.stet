@@ -1,6 +1,4 @@
-// Types into the built program, PROGRAM, on a terminal of its own, and checks what it draws.
-//
-// Keep this to starting, a key or two and quitting. Test whole screens with a ui.Session.
+// Plays a whole season of the built program, PROGRAM, on a large terminal of its own.
 import exec
 import net
 import settings
@@ -20,20 +18,34 @@ fn main() {
   options = exec.Start {
     input: :terminal,
     output: :terminal,
-    rows: 24,
-    columns: 80,
+    rows: 50,
+    columns: 180,
     input_permit: exec.any_input(),
   }
 
-  // To pass arguments, write "{program} ARG" in place of `program`.
-  :started(child) = exec.start(program, options) else panic("it didn't start")
+  :started(child) = exec.start("{program} 12", options) else panic("it didn't start")
   terminal = Exec.stream(child, :input) else panic("it has no terminal")
-  var screen = tui.Pane.new(80, 24, 0)
+  var screen = tui.Pane.new(180, 50, 0)
   wait_for(terminal, edit screen, "MORNING SKI PATROL")
+  terminal.add("\r2dtttt".bytes)
+  wait_for(terminal, edit screen, "POP 4 on sugar")
+
+  // The first day plays in real time, with the dangerous run left open.
+  terminal.add("\rC2os".bytes)
+  wait_for(terminal, edit screen, "AVALANCHE on Icebox")
+  wait_for(terminal, edit screen, "16:00")
   terminal.add("\r".bytes)
-  wait_for(terminal, edit screen, "Raven Chute")
-  terminal.add("c".bytes)
-  wait_for(terminal, edit screen, "CLOSED")
+  wait_for(terminal, edit screen, "The layer that failed")
+
+  // Enter does nothing at dawn, so there's enough of it here for a report on every slope.
+  for day in 2..=63 {
+    terminal.add("\r".repeat(11).bytes)
+    wait_for(terminal, edit screen, " {day}/63  pits left 3")
+    terminal.add("Cs".bytes)
+  }
+
+  terminal.add("\r".repeat(11).bytes)
+  wait_for(terminal, edit screen, "can't pay its bills")
   terminal.add("q".bytes)
 
   // Read to the end, since it can't end while the terminal's buffer is full.
