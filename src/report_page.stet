@@ -34,10 +34,15 @@ pub fn report(now: Season, slid: Slide) -> List<Paragraph> {
 }
 
 fn clue_list(found: Clues, slid: Slide) -> List<Paragraph> {
-  var lines: List<Paragraph> = [
-    [run("A pit here would have shown "), column.break_tag(slid.failure), run(".")],
-    [run(load_story(found))],
-  ]
+  var lines: List<Paragraph> = [[run(load_story(found))]]
+  was_seen = found.pits.any(clue => {
+    clue.dug.slope == slid.slope and clue.dug.day == slid.day and clue.finding is :broke(_)
+  })
+
+  if not was_seen {
+    lines.push([run("A pit here would have shown "), column.break_tag(slid.failure), run(".")])
+  }
+
   if found.earlier_slide is some(earlier) {
     lines.push([run("It slid on {earlier.slope.title} on {calendar.date(earlier.day)}.")])
   }

@@ -138,11 +138,17 @@ test "a slide's report shows the layer that failed, and the player's own pits" {
   screen = game.press("3d" + "t".repeat(12) + "1dtt\r4cs\r\r")
   expect screen.contains("Icebox at dawn") and screen.contains("▶ 56 ^^^^^^^^^^   sugar     POP 4")
   expect screen.contains("The sugar grown by frost on Dec 5-10.")
-  expect screen.contains("46 cm of snow")
+  expect screen.contains("46 cm of snow") and screen.contains("A pit here would have shown POP 4.")
   expect screen.contains("Your Cornice Bowl pit today broke")
     and screen.contains("stopped at 2 taps")
   expect screen.contains("A small slide on an open run: 1 strike")
   expect game.press("\r").contains("Dec 15")
+}
+
+test "a report doesn't suggest the pit that the player did dig" {
+  var game = Game.new(12)
+  screen = game.press("2dtttt\rC2os\r\r")
+  expect screen.contains("Your Icebox pit today broke") and not screen.contains("would have shown")
 }
 
 test "every slide gets a report, and all of it fits the screen" {
