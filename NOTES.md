@@ -11,3 +11,16 @@
 5. A closed run earns nothing and never costs me my job. Only a slide on an open run can end my career.
 6. After any slide I'm shown the layer that failed, and the clues that I had.
 7. Reading the snow pays: it beats opening everything, and it beats closing everything.
+
+## Other rules
+- The log's entry for a date covers the 24 hours before its dawn. The snow doesn't change during the day.
+- A column takes 12 taps. A break pops under 20 cm of snow or more, where powder counts for half, and otherwise crumbles and can't slide.
+- A day jolts a run by 0, 1 or 2 taps for its pitch, one more if it's busy or one less if it's closed, and 0 to 5 for luck. Bad luck is rare, and is fixed by the winter's number.
+- A slide fails on the first layer to pop, or the deeper of two. It takes that layer and all above it, on a closed run too.
+- Weekends, December 25 to January 1, and days with 20 cm of new snow are busy, and pay double.
+- Runs start open, and stay as they were last set. An open run that slides earns nothing that day.
+- A slide on an open run is 1 strike, 2 from 60 cm deep, and 5 from 120 cm. Five end the career, and strikes never expire.
+- The verdict on February 14 goes by the share of the full income: under 60% is bankruptcy, then kept on, a fine season from 70% and a legend from 80%. The targets are the same in every winter, so some winters are much harder.
+- Slopes are alike if they face within 45 degrees and lie within 400 m in height.
+- A report lists up to three pits from the last three mornings, on that slope or one like it, newest first.
+- A terminal smaller than 80 by 24 still plays, with some of the screen cut off.
