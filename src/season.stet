@@ -52,6 +52,10 @@ pub type Season {
     slid.column == @snow[Int(slid.slope)] and slid.was_open == @open[Int(slid.slope)]
   }
   claim if @phase is :dawn { @slides.is_empty() }
+  // Only running the lifts changes the score.
+  claim every method except [start_lifts] {
+    @income == old @income and @full_income == old @full_income and @strikes == old @strikes
+  }
 
 // Starts at dawn on opening day, with the snow that the autumn left.
 pub fn Season.new(seed: Int) -> Season {
@@ -107,6 +111,8 @@ pub fn Season.is_busy(self) -> Bool {
 
 // What a run earns today, if it's open and doesn't slide.
 pub fn Season.takings(self, slope: Slope) -> Int {
+  claim result > 0
+
   slope.takings * if @is_busy() { 2 } else { 1 }
 }
 
@@ -131,13 +137,69 @@ pub fn Season.worst_jolt(self, slope: Slope) -> Int {
 }
 
 fn Season.release(self, slope: Slope, is_open: Bool) -> Slide? {
+  claim if result is some(slid) {
+    slid.slope == slope
+      and slid.day == @day
+      and slid.was_open == is_open
+      and slid.column == @snow[Int(slope)]
+      and slid.failure.tap <= @worst_jolt(slope)
+  }
+
   slide.release(slope, @day, @snow[Int(slope)], @traffic(is_open), @luck(slope))
+}
+
+fn Season.todays_slides(self) -> List<Slide> {
+  claim every slid in result { slid == @release(slid.slope, @open[Int(slid.slope)]) }
+  claim every slope: Slope {
+    result.first_where(slid => slid.slope == slope) == @release(slope, @open[Int(slope)])
+  }
+
+  Slope.all.filter_map(slope => @release(slope, @is_open(slope)))
+}
+
+spec fn Season.earned_by(self, slope: Slope) -> Int {
+  if @open[Int(slope)] and not @slides.any(slid => slid.slope == slope) {
+    @takings(slope)
+  } else {
+    0
+  }
+}
+
+// The handbook's scoring, written out apart from `strikes_for` and `Severity` so that it checks
+// them.
+spec fn strikes_owed(slid: Slide) -> Int {
+  depth = slid.column.layers[slid.failure.layer + 1..].sum(layer => layer.depth)
+  if not slid.was_open { 0 } else if depth >= 120 { 5 } else if depth >= 60 { 2 } else { 1 }
+}
+
+fn total_strikes(slides: [Slide]) -> Int {
+  claim result == slides.sum(slid => strikes_owed(slid))
+  claim result >= 0 and (result > 0) == slides.any(slid => slid.was_open)
+
+  var total = 0
+  for slid in slides {
+    if slid.was_open { total += strikes_for(slid.severity()) }
+  }
+
+  total
 }
 
 // Plays out the day.
 pub fn Season.start_lifts(edit self) {
   require @phase is :dawn
-  claim @open == old @open
+  claim @phase is :evening and @open == old @open and @pits == old @pits
+
+  // Each slope has the slide that its snow and the day's jolt give it, and no other.
+  claim every slope: Slope {
+    @slide_on(slope) == (old self).release(slope, @open[Int(slope)])
+  }
+
+  // The day adds exactly the takings of the open runs that didn't slide.
+  claim @income == old @income + Slope.all.sum(slope => @earned_by(slope))
+  claim @full_income == old @full_income + Slope.all.sum(slope => @takings(slope))
+
+  // Each slide on an open run adds the strikes for its depth.
+  claim @strikes == old @strikes + @slides.sum(slid => strikes_owed(slid))
 
   // Strikes come from slides on open runs, and from nothing else.
   claim (@strikes > old @strikes) == @slides.any(slid => @open[Int(slid.slope)])
@@ -155,31 +217,20 @@ pub fn Season.start_lifts(edit self) {
     }
   }
 
-  @phase = :evening
-  for slope in Slope.all { @run(slope) }
-}
+  (@phase, @slides) = (:evening, @todays_slides())
+  @income += @earned_today()
+  @full_income += Slope.all.sum(slope => @takings(slope))
+  @strikes += total_strikes(@slides)
 
-fn Season.run(edit self, slope: Slope) {
-  require @phase is :evening
-
-  // A closed run earns nothing and risks nothing.
-  claim if not @open[Int(slope)] { @income == old @income and @strikes == old @strikes }
-
-  @full_income += @takings(slope)
-  if not @is_open(slope) {
-    @closures += 1
-    if @release(slope, is_open: true) is not none { @saves += 1 }
-  }
-
-  if @release(slope, @is_open(slope)) is some(slid) {
-    if slid.was_open { @strikes += strikes_for(slid.severity()) }
-    @slides.push(slid)
-  } else if @is_open(slope) {
-    @income += @takings(slope)
-  }
+  closed = Slope.all.filter(slope => not @is_open(slope))
+  @closures += closed.size
+  @saves += closed.count(slope => @release(slope, is_open: true) is not none)
 }
 
 pub fn Season.earned_today(self) -> Int {
+  claim result == if @phase is :dawn { 0 } else { Slope.all.sum(slope => @earned_by(slope)) }
+  claim if every slope: Slope { not @open[Int(slope)] } { result == 0 }
+
   if @phase is :dawn { return 0 }
   Slope.all
     .filter(slope => @is_open(slope) and @slide_on(slope) is none)
@@ -194,6 +245,9 @@ pub fn Season.forgone_today(self) -> Int {
 pub fn Season.is_career_over(self) -> Bool { @strikes >= max_strikes }
 
 pub fn Season.is_over(self) -> Bool {
+  // Nothing but strikes ends a season early.
+  claim result == (@phase is :evening and (@strikes >= 5 or @day == calendar.closing_day))
+
   @phase is :evening and (@is_career_over() or @day == calendar.closing_day)
 }
 
@@ -201,7 +255,6 @@ pub fn Season.is_over(self) -> Bool {
 pub fn Season.sleep(edit self) {
   require @phase is :evening and not @is_over()
   claim @day == old @day + 1 and @pits.is_empty()
-  claim @strikes == old @strikes and @income == old @income
 
   var packs = @snow
   for slid in @slides { packs[Int(slid.slope)] = slid.snow_left() }
@@ -237,6 +290,11 @@ pub type Verdict = dismissed | bankrupt | kept_on | respected | legend
 
 pub fn Season.verdict(self) -> Verdict {
   claim (result is :dismissed) == (@strikes >= 5)
+  claim if @strikes < 5 and @full_income > 0 {
+    (result is :bankrupt) == (@income * 100 < @full_income * 60)
+      and (result is :respected | :legend) == (@income * 100 >= @full_income * 70)
+      and (result is :legend) == (@income * 100 >= @full_income * 80)
+  }
 
   if @is_career_over() { return :dismissed }
   percent = @income_percent()

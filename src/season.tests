@@ -50,6 +50,20 @@ test "closing that run costs only its takings" {
   expect season.closures == 1 and season.saves == 1
 }
 
+test "a day pays for the open runs that held, and for no others" {
+  var season = with_trap(30)
+  season.snow[Int(Slope.gale_ridge)] = season.snow[Int(Slope.icebox)]
+  season.set_open(:gale_ridge, false)
+  season.set_open(:cornice_bowl, false)
+  season.day += 5  // A Saturday.
+  season.start_lifts()
+  expect season.slides.map(slid => (slid.slope, slid.was_open))
+    == [(:icebox, true), (:gale_ridge, false)]
+  expect season.income == 22_000 and season.full_income == 40_000 and season.strikes == 1
+  expect season.earned_today() == 22_000 and season.forgone_today() == 14_000
+  expect season.closures == 2 and season.saves == 1
+}
+
 test "the next morning has fresh pits, and the snow that the slide left" {
   var season = with_trap(30)
   expect season.dig(:icebox)
