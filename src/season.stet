@@ -52,24 +52,67 @@ pub type Season {
     slid.column == @snow[Int(slid.slope)] and slid.was_open == @open[Int(slid.slope)]
   }
   claim if @phase is :dawn { @slides.is_empty() }
+  // The weather is never rewritten.
+  claim every method { @seed == old @seed and @winter == old @winter }
+  // Only the night changes the date, the snow or the record of earlier days.
+  claim every method except [sleep] {
+    @day == old @day
+      and @snow == old @snow
+      and @past_slides == old @past_slides
+      and @past_pits == old @past_pits
+  }
   // Only running the lifts changes the score.
   claim every method except [start_lifts] {
     @income == old @income and @full_income == old @full_income and @strikes == old @strikes
   }
 
+// What the first `days` days of a log leave on a slope that began as bare ground.
+spec fn snow_after(days: Int, log: [Weather], slope: Slope) -> Snowpack? {
+  if days <= 0 { return Snowpack {} }
+  if days > log.size or days > calendar.closing_day { return none }
+  yesterday = try snow_after(days - 1, log, slope)
+  yesterday.weathered(days - 1, log[days - 1].on(slope))
+}
+
 // Starts at dawn on opening day, with the snow that the autumn left.
 pub fn Season.new(seed: Int) -> Season {
+  claim result.seed == seed and result.winter == weather.winter(seed)
+  claim result.day == calendar.opening_day and result.phase is :dawn and result.pits.is_empty()
+  claim result.income == 0 and result.full_income == 0 and result.strikes == 0
+
+  // Each slope starts with what the logged weather left on that slope.
+  claim every slope: Slope {
+    snow_after(result.day + 1, result.winter, slope) == result.snow[Int(slope)]
+  }
+
   winter = weather.winter(seed)
   var packs = [Snowpack {}; slope_count]
-  for slope in Slope.all {
-    for day in 0..=calendar.opening_day { packs[Int(slope)].weather(day, winter[day].on(slope)) }
+  for done, slope in Slope.all {
+    invariant every other: Slope {
+      if Int(other) < done {
+        snow_after(calendar.opening_day + 1, winter, other) == packs[Int(other)]
+      }
+    }
+
+    var pack = Snowpack {}
+    for day in 0..calendar.opening_day + 1 {
+      invariant snow_after(day, winter, slope) == pack
+
+      pack.weather(day, winter[day].on(slope))
+    }
+
+    packs[Int(slope)] = pack
   }
 
   Season { seed, day: calendar.opening_day, winter, snow: packs }
 }
 
 // The weather of every day so far, by its Day.
-pub fn Season.log(self) -> [Weather] { @winter[..@day + 1] }
+pub fn Season.log(self) -> [Weather] {
+  claim result.size == @day + 1 and result.is_prefix_of(@winter)
+
+  @winter[..@day + 1]
+}
 
 pub fn Season.pits_left(self) -> Int { pits_per_morning - @pits.size }
 
@@ -251,16 +294,36 @@ pub fn Season.is_over(self) -> Bool {
   @phase is :evening and (@is_career_over() or @day == calendar.closing_day)
 }
 
+// A slide takes the failed layer and all above it, whether or not the run was open.
+spec fn Season.snow_at_dusk(self, slope: Slope) -> Snowpack {
+  slid = @slides.first_where(each => each.slope == slope) else return @snow[Int(slope)]
+  Snowpack { layers: @snow[Int(slope)].layers[..slid.failure.layer] }
+}
+
 // Moves on to the next dawn, by way of the day's slides and the night's weather.
 pub fn Season.sleep(edit self) {
   require @phase is :evening and not @is_over()
-  claim @day == old @day + 1 and @pits.is_empty()
+  claim @day == old @day + 1 and @phase is :dawn and @pits.is_empty() and @open == old @open
+  claim @past_slides == old @past_slides + old @slides and @past_pits == old @past_pits + old @pits
 
-  var packs = @snow
-  for slid in @slides { packs[Int(slid.slope)] = slid.snow_left() }
+  // Each slope keeps what the day left there, and gets its own share of the log's newest entry.
+  claim every slope: Slope {
+    (old self).snow_at_dusk(slope).weathered(@day, @log()[@day].on(slope)) == @snow[Int(slope)]
+  }
 
   tomorrow = @day + 1
-  for slope in Slope.all {
+  var packs = @snow
+  for done, slope in Slope.all {
+    invariant every other: Slope {
+      packs[Int(other)]
+        == if Int(other) < done {
+          @snow_at_dusk(other).weathered(tomorrow, @winter[tomorrow].on(other))
+        } else {
+          @snow[Int(other)]
+        }
+    }
+
+    if @slide_on(slope) is some(slid) { packs[Int(slope)] = slid.snow_left() }
     packs[Int(slope)].weather(tomorrow, @winter[tomorrow].on(slope))
   }
 

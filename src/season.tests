@@ -73,6 +73,38 @@ test "the next morning has fresh pits, and the snow that the slide left" {
   expect season.dig(:icebox) and season.pits[0].column.depth() == 30
 }
 
+test "a slide on a closed run takes its snow too" {
+  var season = with_trap(30)
+  season.set_open(:icebox, false)
+  season.start_lifts()
+  expect season.slides.map(slid => slid.was_open) == [false]
+  season.sleep()
+  expect season.dig(:icebox) and season.pits[0].column.layers.map(layer => layer.depth) == [30]
+}
+
+// This uses only what a player can see: the log, the slides and the pits.
+test "every morning's pit is what the log and the slides left on its slope" (
+  seed: Int,
+  slope: Slope,
+) {
+  var season = Season.new(seed), expected = Snowpack {}
+  for day, report in season.log() { expected.weather(day, report.on(slope)) }
+  loop {
+    expect season.dig(slope) and season.pits[0].column == expected
+
+    // The run is open whenever a slide wouldn't end the season.
+    season.set_all(false)
+    season.set_open(slope, season.strikes < 3 and expected.depth() < 120)
+    season.start_lifts()
+    if season.is_over() { break }
+    if season.slide_on(slope) is some(slid) { expected.layers.truncate(slid.failure.layer) }
+    season.sleep()
+    expected.weather(season.day, season.log()[season.day].on(slope))
+  }
+
+  expect season.day == calendar.closing_day
+}
+
 test "a weekend or a powder day doubles the takings, and rain doesn't" {
   var season = with_trap(30)
   expect season.takings(:icebox) == 2000

@@ -95,6 +95,13 @@ pub fn Snowpack.weather(edit self, today: Day, got: SlopeWeather) {
   }
 }
 
+// Returns what `weather` would make of the snow, since a claim can't call a method that edits.
+pub fn Snowpack.weathered(self, today: Day, got: SlopeWeather) -> Snowpack? {
+  var pack = copy self
+  pack.weather(today, got)
+  pack
+}
+
 // Neighbors that have both settled become one layer, which keeps a pit short enough to read.
 fn Snowpack.age(edit self, today: Day) {
   var aged = List<Layer>()
