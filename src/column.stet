@@ -92,6 +92,11 @@ pub table swing_color(swing: pit.Swing) -> Color {
 
 // What a pit has shown so far, in a word or two.
 pub fn pit_tag(dug: Pit) -> Run {
+  // These two words are kept for snow that no day could set off.
+  claim if result.text == "solid" or result.text == "loose" {
+    pit.first_pop(dug.column, slide.worst_jolt) is none
+  }
+
   if dug.first_pop() is some(pop) { return break_tag(pop) }
   if crumbled_early(dug) { return run("loose", paint.gold) }
   if dug.is_finished() { run("solid", paint.green) } else { run("held {dug.taps}", paint.gray) }

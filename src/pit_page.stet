@@ -1,8 +1,10 @@
 // The screen for a pit: its taps, its column, and what the result means.
 import extra/tui { Frame, Run }
 import ./column
+import ./mountain { Slope }
 import ./paint { run, strong }
 import ./pit { Pit, Swing }
+import ./season { Season }
 import ./slide
 
 const heading_rows = 3
@@ -37,41 +39,57 @@ fn tap_meter(dug: Pit) -> List<Run> {
   runs
 }
 
+// A player opens a run on any of these.
+const too_stubborn = "Too stubborn to slide here today."
+const too_loose = "Weak, but too loose to slide today. A similar slope may have a slab."
+const nothing_pops = "Nothing pops. This slope won't slide today."
+
+fn is_all_clear(line: [Run]) -> Bool {
+  line.any(part => part.text == too_stubborn or part.text == too_loose or part.text == nothing_pops)
+}
+
 // `margin` is how many more taps the worst of today could give than it took to pop the column.
 fn meaning(margin: Int, depth: Int) -> Text {
   size = slide.severity_of(depth).title
-  if margin < 0 { return "Too stubborn to slide here today." }
+  if margin < 0 { return too_stubborn }
   if margin < 2 { return "A {size} slide is a long shot." }
   if margin < 4 { "A {size} slide is a real risk." } else { "Expect a {size} slide." }
 }
 
 // Says in a line what the tapping has shown.
-pub fn reading(dug: Pit, worst_jolt: Int) -> List<Run> {
+pub fn reading(now: Season, dug: Pit) -> List<Run> {
+  // An all-clear is never given for snow that today could set off, however few taps it has had.
+  claim if is_all_clear(result) { pit.first_pop(dug.column, now.worst_jolt(dug.slope)) is none }
+
+  // A finished pit always gives one otherwise.
+  claim if pit.first_pop(dug.column, now.worst_jolt(dug.slope)) returns danger {
+    if dug.taps == 12 and danger is none { is_all_clear(result) }
+  }
+
   if dug.first_pop() is some(pop) {
     depth = dug.column.depth_above(pop.layer)
     return [
       column.break_tag(pop),
       run(" on "),
       column.grain_name(dug.column.layers[pop.layer].grain),
-      run(", {depth} cm down. {meaning(worst_jolt - pop.tap, depth)}"),
+      run(", {depth} cm down. "),
+      run(meaning(now.worst_jolt(dug.slope) - pop.tap, depth)),
     ]
   }
 
-  if column.crumbled_early(dug) {
-    return [run("Weak, but too loose to slide today. A similar slope may have a slab.", paint.gold)]
-  }
-
-  if dug.is_finished() {
-    return [run("Nothing pops. This slope won't slide today.", paint.green)]
-  }
-
+  if column.crumbled_early(dug) { return [run(too_loose, paint.gold)] }
+  if dug.is_finished() { return [run(nothing_pops, paint.green)] }
   if dug.breaks().is_empty() { return [run("Tap the column, and watch for a break.")] }
   [run("It only crumbles, with too little slab above it to slide. Keep tapping.")]
 }
 
-test "a pop is judged by its margin, and by the size of the slide it would make" {
-  expect meaning(-1, 200) == "Too stubborn to slide here today."
-  expect meaning(each(0, 1), 200) == "A huge slide is a long shot."
-  expect meaning(each(2, 3), 60) == "A large slide is a real risk."
-  expect meaning(4, 30) == "Expect a small slide."
+// Nothing calls this. It proves that a run which gets an all-clear at dawn doesn't slide that day.
+pub fn all_clear_lasts(dawn: Season, slope: Slope) -> Bool {
+  require dawn.phase is :dawn
+  claim result
+
+  dug = dawn.pit_on(slope) else return true
+  var evening = copy dawn
+  evening.start_lifts()
+  not is_all_clear(reading(dawn, dug)) or evening.slide_on(slope) is none
 }

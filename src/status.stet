@@ -52,7 +52,7 @@ pub fn news(state: App) -> List<Run> {
   if not state.notice.is_empty() { return [strong(state.notice, paint.gold)] }
   match state.screen {
     :map => slope_facts(state.season, state.selected)
-    :pit(_) => pit_page.reading(state.pit(), state.season.worst_jolt(state.selected))
+    :pit(_) => pit_page.reading(state.season, state.pit())
     :day(tick) => if state.is_playing() { radio(state.season, tick) } else { evening(state.season) }
     :report(at) => report_page.outcome(state.season.slides[at])
     :ending => []

@@ -81,6 +81,17 @@ test "a pop is named, and judged against its slope and the day" {
   expect game.press("t").contains("POP 8 on sugar, 53 cm down. Too stubborn to slide here today.")
 }
 
+test "a pit that has barely been tapped promises nothing, on a day when its run slides" {
+  var game = Game.new(12)
+  _ = game.press("2d")
+  for _ in 0..3 {
+    expect game.press("t").contains("Tap the column, and watch for a break.")
+  }
+
+  expect game.press("t").contains("POP 4 on sugar, 56 cm down. A small slide is a real risk.")
+  expect game.press("\rs\r\r").contains("A small slide on an open run")
+}
+
 fn Game.wait(edit self, ticks: Int) -> Text {
   for _ in 0..ticks {
     @session.advance(playback.tick_time)

@@ -1,0 +1,59 @@
+import ./samples { column_of }
+
+test "a pop is judged by its margin, and by the size of the slide it would make" {
+  expect meaning(-1, 200) == "Too stubborn to slide here today."
+  expect meaning(each(0, 1), 200) == "A huge slide is a long shot."
+  expect meaning(each(2, 3), 60) == "A large slide is a real risk."
+  expect meaning(4, 30) == "Expect a small slide."
+}
+
+fn words(now: Season, dug: Pit) -> Text { reading(now, dug).map(part => part.text).join("") }
+
+// Returns a winter's first morning that is busy, or its first that isn't.
+fn morning(is_busy: Bool) -> Season {
+  var now = Season.new(4)
+  for slope in Slope.all { now.set_open(slope, false) }
+  while now.is_busy() != is_busy {
+    now.start_lifts()
+    now.sleep()
+  }
+
+  now
+}
+
+test "the line says that a run is safe only once the taps have shown it" {
+  // The handbook gives the last tap at which each pitch can slide.
+  (slope, last_tap) = each((Slope.owl_woods, 5), (Slope.icebox, 6), (Slope.gale_ridge, 7))
+  is_busy = each(false, true)
+  now = morning(is_busy)
+  for pop in 1..=13 {
+    column = column_of([(:sugar, 5, pop), (:wind_slab, 30, 13)])
+    for taps in 0..=12 {
+      line = words(now, Pit { slope, day: now.day, column, taps })
+      if taps < pop {
+        expect line
+          == if taps == 12 {
+            "Nothing pops. This slope won't slide today."
+          } else {
+            "Tap the column, and watch for a break."
+          }
+      } else if pop > last_tap + (if is_busy { 1 } else { 0 }) {
+        expect line == "POP {pop} on sugar, 30 cm down. Too stubborn to slide here today."
+      } else {
+        expect line.starts_with("POP {pop} on sugar, 30 cm down.") and line.contains(" small slide")
+      }
+    }
+  }
+}
+
+test "an early crumble gives no all-clear while a pop may still come" {
+  now = morning(false)
+  loose = column_of([(:sugar, 5, 2), (:powder, 30, 13)])
+  for taps in 2..12 {
+    expect words(now, Pit { slope: :icebox, day: now.day, column: loose, taps })
+      .ends_with("Keep tapping.")
+  }
+
+  expect words(now, Pit { slope: :icebox, day: now.day, column: loose, taps: 12 })
+    .starts_with("Weak, but too loose to slide today.")
+}
