@@ -30,6 +30,12 @@ fn has_slab(column: Snowpack, layer: Size) -> Bool {
 
 // Returns none for a layer that outlasts the test, or has nothing on it to lose.
 pub fn break_at(column: Snowpack, layer: Size) -> Break? {
+  // Every buried layer breaks within 12 taps or not at all, by its bond alone.
+  claim (result is not none) == (layer + 1 < column.layers.size and column.layers[layer].bond < 120)
+  claim if result is some(found) {
+    found.layer == layer and (found.tap - 1) * 10 <= column.layers[layer].bond < found.tap * 10
+  }
+
   if layer >= column.layers.size - 1 { return none }
   tap = column.layers[layer].bond / snow.bond_per_tap + 1
   if tap > max_taps { return none }
@@ -42,10 +48,10 @@ pub fn first_pop(column: Snowpack, taps: Int) -> Break? {
     break_at(column, pop.layer) == pop and pop.pops and pop.tap <= taps
   }
 
-  // No pop is missed, and none comes sooner.
+  // No pop is missed, none comes sooner, and none at the same tap is deeper.
   claim every layer in 0..column.layers.size {
     if break_at(column, layer) is some(other) and other.pops and other.tap <= taps {
-      result is some(pop) and pop.tap <= other.tap
+      result is some(pop) and (pop.tap < other.tap or (pop.tap == other.tap and pop.layer <= layer))
     }
   }
 
@@ -69,6 +75,9 @@ pub fn Pit.tap(edit self) {
 
 // Returns a layer's break, if the tapping has got that far.
 pub fn Pit.seen(self, layer: Size) -> Break? {
+  // No break is given away before its tap.
+  claim if result is some(found) { found.tap <= @taps }
+
   found = try break_at(@column, layer)
   if found.tap <= @taps { found } else { none }
 }

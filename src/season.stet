@@ -46,7 +46,7 @@ pub type Season {
   // There's time for only three pits.
   claim @pits.size <= 3
   // A pit shows its slope's real snow.
-  claim every dug in @pits { dug.column == @snow[Int(dug.slope)] }
+  claim every dug in @pits { dug.column == @snow[Int(dug.slope)] and dug.day == @day }
   // A slide comes from that same snow, and on a run that was open only if the player left it open.
   claim every slid in @slides {
     slid.column == @snow[Int(slid.slope)] and slid.was_open == @open[Int(slid.slope)]
@@ -60,6 +60,10 @@ pub type Season {
       and @snow == old @snow
       and @past_slides == old @past_slides
       and @past_pits == old @past_pits
+  }
+  // Until then, a pit that has been dug still counts.
+  claim every method except [sleep] {
+    @pits.size >= (old @pits).size and every at, dug in old @pits { @pits[at].slope == dug.slope }
   }
   // Only running the lifts changes the score.
   claim every method except [start_lifts] {
@@ -257,6 +261,13 @@ pub fn Season.start_lifts(edit self) {
       if dug.slope == slid.slope and dug.taps >= @worst_jolt(dug.slope) {
         dug.seen(slid.failure.layer) == slid.failure and slid.failure.pops
       }
+    }
+  }
+
+  // If a pit has popped at all, a slide there fails on that very break, and so is of that size.
+  claim every slid in @slides {
+    every dug in @pits {
+      if dug.slope == slid.slope and dug.first_pop() is some(pop) { pop == slid.failure }
     }
   }
 

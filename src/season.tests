@@ -116,6 +116,30 @@ test "a weekend or a powder day doubles the takings, and rain doesn't" {
   expect season.takings(:icebox) == 4000
 }
 
+// Counts the winters, out of 360, in which Icebox slides on sugar that pops at this tap.
+fn slides_in_360(tap: Int, is_open: Bool, is_busy: Bool) -> Int {
+  var dawn = with_trap(30)
+  dawn.snow[Int(Slope.icebox)] = column_of([(:sugar, 5, tap), (:wind_slab, 30, 13)])
+  dawn.set_open(:icebox, is_open)
+  if is_busy { dawn.winter[dawn.day] = Weather { snowfall: 20 } }
+  List.filled_by(360, seed => seed).count(seed => {
+    var season = Season { ..dawn, seed }
+    season.start_lifts()
+    season.slide_on(:icebox) is not none
+  })
+}
+
+test "a crowd is one tap harder on a run, a closure is one easier, and bad luck is rare" {
+  ordinary = [1, 2, 3, 4, 5, 6, 7].map(tap => slides_in_360(tap, true, false))
+  expect [2, 3, 4, 5, 6, 7, 8].map(tap => slides_in_360(tap, true, true)) == ordinary
+  for is_busy in [false, true] {
+    expect [1, 2, 3, 4, 5, 6].map(tap => slides_in_360(tap, false, is_busy)) == ordinary[1..]
+  }
+
+  // The worst luck should come up in about 10 of them. A single roll would give 60.
+  expect ordinary[0] == 360 and 0 < ordinary[5] <= 20 and ordinary[6] == 0
+}
+
 test "a mountain that never opens reaches February with no strikes and no income" (seed: Int) {
   var season = Season.new(seed)
   season.set_all(false)

@@ -29,6 +29,14 @@ table traffic_jolt(traffic: Traffic) -> Int {
 pub fn jolt(slope: Slope, traffic: Traffic, luck: Luck) -> Int {
   claim result <= worst_jolt
 
+  // The handbook promises these: up to tap 5, 6 or 7 by the pitch, and one more on a busy day.
+  claim result
+    <= (match slope.pitch {
+      :mellow => 5
+      :steep => 6
+      :sheer => 7
+    }) + (if traffic is :busy { 1 } else { 0 })
+
   pitch_jolt(slope.pitch) + traffic_jolt(traffic) + luck
 }
 
@@ -55,6 +63,12 @@ pub type Slide {
   // The layer that failed is one that a pit in this column pops on, from the wrist or the elbow.
   claim pit.break_at(@column, @failure.layer) == @failure
   claim @failure.pops and @failure.tap <= worst_jolt
+  // It's the first to pop, or the deeper of two.
+  claim every layer in 0..@column.layers.size {
+    if pit.break_at(@column, layer) is some(other) and other.pops {
+      @failure.tap < other.tap or (@failure.tap == other.tap and @failure.layer <= layer)
+    }
+  }
 
 // Returns the slide, if this is a day on which the slope has one.
 pub fn release(slope: Slope, day: Day, column: Snowpack, traffic: Traffic, luck: Luck) -> Slide? {
