@@ -24,10 +24,36 @@ pub type App {
   pub readonly notice: Text = "",  // Why the last key did nothing.
   log_scroll: Size = 0,            // How many days back the weather log starts.
 }
+  // Decisions are offered only at dawn.
+  claim (@screen is :map | :pit(_)) == (@season.phase is :dawn)
+  claim if @screen is :report(at) { at < @season.slides.size }
+  claim if @screen is :ending { @season.is_over() }
+  // No report is skipped. They come one at a time, and the next dawn waits for the last of them.
+  claim every pub method except [replay_winter, next_winter] {
+    if @season.day == old @season.day {
+      reports_reached(@screen, @season) <= reports_reached(old @screen, old @season) + 1
+    } else {
+      reports_reached(old @screen, old @season) == (old @season).slides.size
+        and (old @season).phase is :evening
+    }
+  }
+
+// How many of today's slides have had their report on the screen.
+spec fn reports_reached(screen: Screen, now: Season) -> Int {
+  match screen {
+    :map | :pit(_) | :day(_) => 0
+    :report(at) => at + 1
+    :ending => now.slides.size
+  }
+}
 
 pub fn App.new(seed: Int) -> App { App { season: Season.new(seed) } }
 
-pub fn App.select(edit self, slope: Slope) { (@selected, @screen) = (slope, :map) }
+pub fn App.select(edit self, slope: Slope) {
+  require @season.phase is :dawn
+
+  (@selected, @screen) = (slope, :map)
+}
 
 pub fn App.clear_notice(edit self) { @notice.clear() }
 
@@ -76,7 +102,11 @@ pub fn App.move_cursor(edit self, step: Int) {
   }
 }
 
-pub fn App.leave_pit(edit self) { @screen = :map }
+pub fn App.leave_pit(edit self) {
+  require @screen is :pit(_)
+
+  @screen = :map
+}
 
 // The layer whose days are picked out in the weather log.
 pub fn App.layer_in_focus(self) -> Layer? {
@@ -103,6 +133,17 @@ pub fn App.time(self) -> Tick? {
 
 // Skips to the evening, or goes on from there through the slides' reports to the next dawn.
 pub fn App.carry_on(edit self) {
+  spec reached = reports_reached(old @screen, old @season)
+  claim if (old @season).phase is :evening and not (old self).is_playing() {
+    if reached < (old @season).slides.size {
+      @screen is :report(at) and at == reached and @season == old @season
+    } else if (old @season).is_over() {
+      @screen is :ending
+    } else {
+      @screen is :map and @season.day == old @season.day + 1
+    }
+  }
+
   match @screen {
     :map | :pit(_) | :ending => {}
     :day(tick) if tick < playback.last_tick => @screen = :day(playback.last_tick)
@@ -125,7 +166,15 @@ fn App.report_from(edit self, at: Size) {
 // Whether quitting now would lose a season that's under way.
 pub fn App.has_progress(self) -> Bool { @season.full_income > 0 and @screen is not :ending }
 
-pub fn App.replay_winter(edit self) { self = App.new(@season.seed) }
+pub fn App.replay_winter(edit self) {
+  require @screen is :ending
+
+  self = App.new(@season.seed)
+}
 
 // Any seed will do, so the last one wraps round to the first.
-pub fn App.next_winter(edit self) { self = App.new(@season.seed +% 1) }
+pub fn App.next_winter(edit self) {
+  require @screen is :ending
+
+  self = App.new(@season.seed +% 1)
+}
