@@ -24,6 +24,18 @@ pub data Clues {
 }
 
 fn finding(dug: Pit, slid: Slide) -> Finding {
+  // The player is only reminded of a break that their taps reached, on a layer like the failed one.
+  claim if result is :broke(seen) {
+    dug.seen(seen.layer) == seen and dug.column.layers[seen.layer].matches(slid.layer())
+  }
+
+  // No such break is left out, and a pit that had the layer isn't said to lack it.
+  claim every at, layer in dug.column.layers {
+    if layer.matches(slid.layer()) {
+      result is not :absent and (result is :broke(_) or dug.seen(at) is none)
+    }
+  }
+
   var found = Finding.absent
   for at, layer in dug.column.layers {
     if not layer.matches(slid.layer()) { continue }

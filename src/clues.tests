@@ -59,3 +59,39 @@ test "every clue was there to be seen before the slide" (seed: Int, first: Slope
     now.sleep()
   }
 }
+
+test "no clue is left out" (seed: Int, first: Slope) {
+  var now = Season.new(seed), dug = List<(Int, Slope)>(), earlier = List<Slide>()
+  for slope in Slope.all { now.set_open(slope, false) }
+  loop {
+    for step in [0, 1, 5] {
+      slope = Slope.all[(Int(first) + now.day * 2 + step) % 9]
+      dig(edit now, slope, now.day % 13)
+      dug.push((now.day, slope))
+    }
+
+    now.start_lifts()
+    for slid in now.slides {
+      clues = gather(now, slid)
+
+      // The newest come first, and on each morning the slope's own comes before those like it.
+      var pits = List<(Int, Slope)>(), snow = 0, rain = 0, was_wind_loaded = false
+      for day in [now.day, now.day - 1, now.day - 2] {
+        pits.append(dug.filter(each => each == (day, slid.slope)))
+        pits.append(dug.filter(each => each.0 == day and each.1.is_like(slid.slope)))
+        got = now.log()[day].on(slid.slope)
+        snow += got.snow
+        rain += got.rain
+        if got.drift > 0 { was_wind_loaded = true }
+      }
+
+      expect clues.pits.map(clue => (Int(clue.dug.day), clue.dug.slope)) == pits
+      expect (clues.snow, clues.rain, clues.was_wind_loaded) == (snow, rain, was_wind_loaded)
+      expect clues.earlier_slide == earlier.last_where(other => other.layer().matches(slid.layer()))
+    }
+
+    if now.is_over() { break }
+    earlier.extend(now.slides)
+    now.sleep()
+  }
+}

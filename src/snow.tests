@@ -63,6 +63,14 @@ test "sugar from one night heals" {
   expect not grains(after([frost, snowfall(30)] + List.filled(25, quiet))).has(:sugar)
 }
 
+test "two layers are the same one if they have the same grain and share a day" {
+  sugar = Layer { grain: :sugar, depth: 3, bond: 50, first_day: 10, last_day: 12 }
+  spans = [(7, 9), (8, 10), (11, 11), (12, 14), (13, 15)]
+  expect spans.map(((first_day, last_day)) => sugar.matches(Layer { ..sugar, first_day, last_day }))
+    == [false, true, true, true, false]
+  expect not sugar.matches(Layer { ..sugar, grain: :crust })
+}
+
 test "every layer is dated in order, by days whose weather could have made it" (seed: Int) {
   days = weather.winter(seed)
   for slope in Slope.all {

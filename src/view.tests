@@ -120,10 +120,10 @@ test "the next morning keeps the closures, and remembers a slope's last pit" {
   expect screen.count("CLOSED") == 1 and screen.contains("dug Dec 14: held 2")
 }
 
-// Leaves everything open, and stops at 9:00 on the day of the first slide.
-fn first_slide_day(seed: Int) -> Game {
+// Opens or closes runs on the first morning, and stops at 9:00 on the day of the first slide.
+fn first_slide_day(seed: Int, typed: Str = "O") -> Game {
   var game = Game.new(seed)
-  _ = game.press("s")
+  _ = game.press(typed + "s")
   while game.state.season.slides.is_empty() { _ = game.press("\r\rs") }
   game
 }
@@ -154,6 +154,15 @@ test "a slide's report shows the layer that failed, and the player's own pits" {
     and screen.contains("stopped at 2 taps")
   expect screen.contains("A small slide on an open run: 1 strike")
   expect game.press("\r").contains("Dec 15")
+}
+
+test "a slide on a closed run is reported too, and costs no strike" {
+  var game = first_slide_day(quiet_start, "C")
+  slid = copy game.state.season.slides[0]
+  expect game.wait(playback.last_tick - 1).contains("lets go, behind your closure.")
+  screen = game.press("\r\r")
+  expect screen.contains("{slid.slope.title} at dawn") and screen.contains("The layer that failed")
+  expect screen.contains("nobody under it. Good call.") and screen.contains("strikes -----")
 }
 
 test "a report doesn't suggest the pit that the player did dig" {

@@ -1,0 +1,79 @@
+import ./clues { Finding }
+import ./mountain { Slope }
+import ./pit { Break }
+import ./samples { column_of }
+import ./slide
+
+// The layers are dated Nov 23, 24, 25 and 26, and the second one fails.
+fn slide_on(grain: Grain) -> Slide {
+  column = column_of([(:settled, 50, 13), (grain, 5, 2), (:wind_slab, 30, 13), (:powder, 8, 13)])
+  slide.release(:icebox, 21, column, :ordinary, 3) else panic("it should slide")
+}
+
+fn words(line: Paragraph) -> Text { line.map(part => part.text).join("") }
+
+fn clue(slope: Slope, day: Int, finding: Finding) -> PitClue {
+  PitClue { dug: Pit { slope, day, column: column_of([]) }, finding }
+}
+
+const no_clues = Clues { snow: 0, rain: 0, was_wind_loaded: false, pits: [], earlier_slide: none }
+
+fn lines(found: Clues) -> List<Text> { clue_list(found, slide_on(:sugar)).map(line => words(line)) }
+
+test "the report names the layer that failed, its dates and its load" {
+  (grain, story) = each(
+    (Grain.powder, "powder that fell"),
+    (Grain.settled, "settled snow that fell"),
+    (Grain.wind_slab, "wind slab that blew in"),
+    (Grain.crust, "crust left by sun or rain"),
+    (Grain.sugar, "sugar grown by frost"),
+  )
+  expect words(layer_story(slide_on(grain)))
+    == "The {story} on Nov 24. It was buried on Nov 25, and had 38 cm on top."
+}
+
+test "with no clues, the report says what a pit would have shown" {
+  expect lines(no_clues) == [
+    "It had no new load in 3 days, but hadn't healed.",
+    "A pit here would have shown POP 2.",
+    "You dug no pit here, or on a similar slope, in the last 3 days.",
+  ]
+}
+
+test "the report lists the load, an earlier slide and the first three pits" {
+  found = Clues {
+    snow: 12,
+    rain: 7,
+    was_wind_loaded: true,
+    pits: [
+      clue(:owl_woods, 21, :broke(Break { layer: 1, tap: 5, pops: true })),
+      clue(:icebox, 20, :broke(Break { layer: 1, tap: 3, pops: false })),
+      clue(:raven_chute, 20, :held(12)),
+      clue(:icebox, 19, :absent),
+    ],
+    earlier_slide: slide.release(:gale_ridge, 18, slide_on(:sugar).column, :closed, 3),
+  }
+
+  expect lines(found) == [
+    "In 3 days the slope had 12 cm of snow, 7 mm of rain and a loading wind.",
+    "A pit here would have shown POP 2.",
+    "It slid on Gale Ridge on Dec 11.",
+    "Your Owl Woods pit today broke on this layer: POP 5.",
+    "Your Icebox pit on Dec 13 crumbled on this layer at tap 3.",
+    "Your Raven Chute pit on Dec 13 had this layer, but there it held.",
+  ]
+}
+
+test "a pit that didn't break says why not" {
+  pits: List<PitClue> = [
+    clue(:icebox, 21, :held(1)),
+    clue(:icebox, 20, :unburied),
+    clue(:icebox, 19, :absent),
+  ]
+  expect lines(Clues { ..no_clues, pits })[1..] == [
+    "A pit here would have shown POP 2.",
+    "Your Icebox pit today had this layer, but you stopped at 1 tap.",
+    "Your Icebox pit on Dec 13 had this layer on the surface.",
+    "Your Icebox pit on Dec 12 didn't have this layer.",
+  ]
+}
