@@ -97,14 +97,21 @@ pub fn pit_tag(dug: Pit) -> Run {
     pit.first_pop(dug.column, slide.worst_jolt) is none
   }
 
-  if dug.first_pop() is some(pop) { return break_tag(pop) }
   if crumbled_early(dug) { return run("loose", paint.gold) }
+  if dug.first_pop() is some(pop) { return break_tag(pop) }
   if dug.is_finished() { run("solid", paint.green) } else { run("held {dug.taps}", paint.gray) }
 }
 
-// A finished pit with an early crumble is safe itself, but warns about slopes that have more slab.
+// A pit that only crumbled early is safe itself, but warns about slopes that have more slab. That
+// matters more than a pop which comes too late for any day to set it off.
 pub fn crumbled_early(dug: Pit) -> Bool {
-  dug.is_finished() and dug.breaks().any(found => {
+  is_safe = if dug.first_pop() is some(pop) {
+    pop.tap > slide.worst_jolt
+  } else {
+    dug.is_finished()
+  }
+
+  is_safe and dug.breaks().any(found => {
     found.tap <= slide.worst_jolt and dug.column.depth_above(found.layer) >= pit.slab_depth
   })
 }

@@ -66,6 +66,7 @@ pub fn reading(now: Season, dug: Pit) -> List<Run> {
     if dug.taps == 12 and danger is none { is_all_clear(result) }
   }
 
+  if column.crumbled_early(dug) { return [run(too_loose, paint.gold)] }
   if dug.first_pop() is some(pop) {
     depth = dug.column.depth_above(pop.layer)
     return [
@@ -77,7 +78,6 @@ pub fn reading(now: Season, dug: Pit) -> List<Run> {
     ]
   }
 
-  if column.crumbled_early(dug) { return [run(too_loose, paint.gold)] }
   if dug.is_finished() { return [run(nothing_pops, paint.green)] }
   if dug.breaks().is_empty() { return [run("Tap the column, and watch for a break.")] }
   [run("It only crumbles, with too little slab above it to slide. Keep tapping.")]

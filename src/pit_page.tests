@@ -57,3 +57,17 @@ test "an early crumble gives no all-clear while a pop may still come" {
   expect words(now, Pit { slope: :icebox, day: now.day, column: loose, taps: 12 })
     .starts_with("Weak, but too loose to slide today.")
 }
+
+test "a pop that no day could set off doesn't hide the warning about similar slopes" {
+  (pop, tag, says) = each(
+    (8, "POP 8", "POP 8 on crust"),
+    (9, "loose", "A similar slope may have a slab."),
+    (12, "loose", "A similar slope may have a slab."),
+  )
+  now = morning(false)
+  layers = column_of([(:crust, 1, pop), (:settled, 40, 13), (:sugar, 5, 2), (:powder, 30, 13)])
+  for taps in pop..=12 {
+    dug = Pit { slope: :icebox, day: now.day, column: layers, taps }
+    expect column.pit_tag(dug).text == tag and words(now, dug).contains(says)
+  }
+}
