@@ -1,6 +1,8 @@
 // These tests play many whole seasons, to check that the game is fair and worth playing.
 import ./calendar
+import ./column
 import ./mountain { Slope }
+import ./paint
 import ./pit { Pit }
 import ./season { Season }
 import ./slide
@@ -87,6 +89,10 @@ fn survey(seed: Int) -> List<List<Pit>> {
 
 const surveys = 20
 
+fn surveyed_mornings() -> List<List<Pit>> {
+  List.filled_by(surveys, seed => survey(seed)).flat_map(each => each)
+}
+
 // When one pit pops early, how often does a pit on another slope pop in the range of a slide?
 fn agreement_percent(mornings: [List<Pit>], are_alike: Bool) -> Int {
   var pairs = 0, agreements = 0
@@ -107,9 +113,68 @@ fn agreement_percent(mornings: [List<Pit>], are_alike: Bool) -> Int {
 }
 
 test "a pit's warning holds for similar slopes, and much less for the others" {
-  mornings = List.filled_by(surveys, seed => survey(seed)).flat_map(each => each)
+  mornings = surveyed_mornings()
   alike = agreement_percent(mornings, true)
   expect alike >= 85 and alike - agreement_percent(mornings, false) >= 20
+}
+
+// What the pit on one slope says. It's sound if its sign on the map is green, which is "solid" or a
+// pop from the shoulder. `anything` stands for not having dug it.
+type Sign = sound | early_pop | anything
+
+fn shows(dug: Pit, sign: Sign) -> Bool {
+  match sign {
+    :sound => column.pit_tag(dug).style.color == paint.green
+    :early_pop => pop_tap(dug) <= 6
+    :anything => true
+  }
+}
+
+// On the mornings when `dug` shows the sign, how often would `other` pop by this tap?
+fn risk_percent(mornings: [List<Pit>], dug: Slope, sign: Sign, other: Slope, tap: Int) -> Int {
+  var shown = 0, pops = 0
+  for pits in mornings {
+    if not shows(pits[Int(dug)], sign) { continue }
+    shown += 1
+    if pop_tap(pits[Int(other)]) <= tap { pops += 1 }
+  }
+
+  expect shown >= 50
+  pops * 100 / shown
+}
+
+// An average would hide a pair that says nothing about each other, so each pair has to pass.
+test "on every pair of similar slopes, both a sound pit and an early pop change the odds" {
+  mornings = surveyed_mornings()
+  for dug in Slope.all {
+    for other in Slope.all.filter(slope => slope.is_like(dug)) {
+      usual = risk_percent(mornings, dug, :anything, other, slide.worst_jolt)
+      if_sound = risk_percent(mornings, dug, :sound, other, slide.worst_jolt)
+      if_popped = risk_percent(mornings, dug, :early_pop, other, slide.worst_jolt)
+      expect if_sound <= 30 and if_sound * 3 <= usual * 2
+      expect risk_percent(mornings, dug, :sound, other, 6) <= 10
+      expect if_popped >= 55 and if_popped * 2 >= usual * 3
+    }
+  }
+}
+
+test "for every slope, a sound pit on one like it says more than a sound pit elsewhere" {
+  mornings = surveyed_mornings()
+  var alike_total = 0, unlike_total = 0
+  for slope in Slope.all {
+    var alike = List<Int>(), unlike = List<Int>()
+    for dug in Slope.all.filter(other => other != slope) {
+      edit risks = if dug.is_like(slope) { alike } else { unlike }
+      risks.push(risk_percent(mornings, dug, :sound, slope, slide.worst_jolt))
+    }
+
+    expect alike.sum() / alike.size < unlike.sum() / unlike.size
+    alike_total += alike.sum() / alike.size
+    unlike_total += unlike.sum() / unlike.size
+  }
+
+  // Over the whole mountain, it leaves at least a third less risk.
+  expect alike_total * 3 <= unlike_total * 2
 }
 
 fn has_live_december_sugar(dug: Pit) -> Bool {

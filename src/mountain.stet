@@ -56,3 +56,11 @@ test "every slope is like at least two others, and unlike most" {
   slope = each(Slope.all)
   expect 2 <= Slope.all.count(other => slope.is_like(other)) <= 4
 }
+
+test "these are the slopes that face within 45 degrees and lie within 400 m of each other" {
+  alike = Slope.all.map(
+    slope => Slope.all.filter(other => slope.is_like(other)).map(other => other.number())
+  )
+  expect "{alike}"
+    == "[[2, 3, 9], [1, 3, 9], [1, 2, 4], [3, 5], [4, 6], [5, 7], [6, 8], [7, 9], [1, 2, 8]]"
+}

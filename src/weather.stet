@@ -57,6 +57,17 @@ pub fn Weather.on(self, slope: Slope) -> SlopeWeather {
   }
 }
 
+// On any day, similar slopes get much the same weather.
+pub proof fn similar_slopes_share_weather(day: Weather, one: Slope, other: Slope) {
+  require one.is_like(other)
+
+  // One never gets over a quarter more snow or rain than the other.
+  claim (day.on(one).snow + day.on(one).rain) * 4 <= (day.on(other).snow + day.on(other).rain) * 5
+
+  // One never melts while the other grows sugar.
+  claim not (day.on(one).surface is :melts and day.on(other).surface is :frosts)
+}
+
 fn under_clear_sky(temperature: Int) -> Surface {
   if temperature >= 0 { return :melts }
   if temperature <= frost_temperature { :frosts } else { :unchanged }
