@@ -43,6 +43,8 @@ pub type Season {
   saves: Int = 0,                  // The closures of runs that would have slid if they'd been open.
 }
   claim @winter.size == calendar.closing_day + 1
+  // No layer comes from weather that hasn't happened yet.
+  claim every slope: Slope { snow.is_older_than(@snow[Int(slope)].layers, @day + 1) }
   // There's time for only three pits.
   claim @pits.size <= 3
   // A pit shows its slope's real snow.
@@ -98,9 +100,13 @@ pub fn Season.new(seed: Int) -> Season {
       }
     }
 
+    invariant every other: Slope {
+      snow.is_older_than(packs[Int(other)].layers, calendar.opening_day + 1)
+    }
+
     var pack = Snowpack {}
     for day in 0..calendar.opening_day + 1 {
-      invariant snow_after(day, winter, slope) == pack
+      invariant snow_after(day, winter, slope) == pack and snow.is_older_than(pack.layers, day)
 
       pack.weather(day, winter[day].on(slope))
     }
@@ -333,6 +339,8 @@ pub fn Season.sleep(edit self) {
           @snow[Int(other)]
         }
     }
+
+    invariant every other: Slope { snow.is_older_than(packs[Int(other)].layers, tomorrow + 1) }
 
     if @slide_on(slope) is some(slid) { packs[Int(slope)] = slid.snow_left() }
     packs[Int(slope)].weather(tomorrow, @winter[tomorrow].on(slope))

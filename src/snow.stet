@@ -83,8 +83,54 @@ pub fn Snowpack.depth_above(self, at: Size) -> Int {
 // The day on which the snow that now covers a layer began to arrive.
 pub fn Snowpack.buried_on(self, at: Size) -> Day? { @layers.get(at + 1)?.first_day }
 
+// Sugar from six nights of frost or more, which still breaks in a pit once it's buried.
+spec fn is_lasting(layer: Layer) -> Bool {
+  layer.grain is :sugar and layer.last_day - layer.first_day >= 5 and layer.bond < 120
+}
+
+spec fn count_lasting(layers: [Layer]) -> Int { layers.count(layer => is_lasting(layer)) }
+
+spec fn could_make(got: SlopeWeather, grain: Grain) -> Bool {
+  match grain {
+    :powder => got.snow > 0 or got.drift > 0
+    :wind_slab => got.drift > 0
+    :crust => got.surface is :melts
+    :sugar => got.surface is :frosts
+    :settled => false
+  }
+}
+
+// No layer is dated after `today`, and those dated today are of a kind that its weather makes.
+spec fn is_made_by(layers: [Layer], today: Day, got: SlopeWeather) -> Bool {
+  every layer in layers {
+    layer.last_day < today or (layer.last_day == today and could_make(got, layer.grain))
+  }
+}
+
+pub spec fn is_older_than(layers: [Layer], today: Int) -> Bool {
+  every layer in layers { layer.last_day < today }
+}
+
 // Applies the 24 hours that end at dawn on `today`.
 pub fn Snowpack.weather(edit self, today: Day, got: SlopeWeather) {
+  claim if is_older_than(old @layers, today) { is_made_by(@layers, today, got) }
+
+  // Frost, a melt, and snow that the wind leaves alone each put their layer on top.
+  claim if got.surface is not :unchanged or (got.snow > 0 and got.drift == 0) {
+    @layers.last() is some(top)
+      and top.last_day == today
+      and top.grain == match got.surface {
+        :frosts => Grain.sugar
+        :melts => Grain.crust
+        :unchanged => Grain.powder
+      }
+  }
+
+  // No weather heals or removes the sugar of a long frost, so it waits until a slide takes it.
+  claim if is_older_than(old @layers, today) {
+    count_lasting(@layers) >= count_lasting(old @layers)
+  }
+
   @age(today)
   @load(got.rain)
   @snow_and_blow(today, got.snow, got.drift)
@@ -104,8 +150,14 @@ pub fn Snowpack.weathered(self, today: Day, got: SlopeWeather) -> Snowpack? {
 
 // Neighbors that have both settled become one layer, which keeps a pit short enough to read.
 fn Snowpack.age(edit self, today: Day) {
+  claim if is_older_than(old @layers, today) { is_older_than(@layers, today) }
+  claim count_lasting(@layers) >= count_lasting(old @layers)
+
   var aged = List<Layer>()
   for at, before in @layers {
+    invariant if is_older_than(@layers, today) { is_older_than(aged, today) }
+    invariant count_lasting(aged) >= count_lasting(@layers[..at])
+
     var layer = before
     layer.age(today, is_buried: at + 1 < @layers.size)
     if aged.last() is some(below) and below.grain is :settled and layer.grain is :settled {
@@ -121,6 +173,13 @@ fn Snowpack.age(edit self, today: Day) {
 
 // Weakens every bond under this many cm of new snow.
 fn Snowpack.load(edit self, weight: Size) {
+  claim @layers.size == (old @layers).size
+  claim every at, before in old @layers {
+    @layers[at] == Layer { ..before, bond: @layers[at].bond } and @layers[at].bond <= before.bond
+  }
+
+  claim count_lasting(@layers) >= count_lasting(old @layers)
+
   excess = max(weight - harmless_load, 0)
   for at in 0..@layers.size {
     strain = excess * @layers[at].grain.strain * cushion / (cushion + @depth_above(at))

@@ -41,6 +41,17 @@ const drift_percent = [-50, -25, 25, 75, 100]
 // Higher slopes are colder, snowier and windier. The wind strips those that face it and loads those
 // that face away, and the sun warms those that face south.
 pub fn Weather.on(self, slope: Slope) -> SlopeWeather {
+  // A slope gets snow or rain exactly when the log has some.
+  claim (result.snow + result.rain > 0) == (@snowfall > 0)
+
+  // Sugar needs a cold, clear night, and a crust needs sun or rain.
+  claim if result.surface is :frosts { @is_clear and @temperature < 0 }
+  claim if result.surface is :melts { @is_clear or result.rain > 0 }
+
+  // A breeze moves nothing. A wind never loads a slope that faces it, or strips one in its lee.
+  claim if @wind <= 20 { result.drift == 0 }
+  claim if slope.aspect.turns_to(@wind_from) <= 1 { result.drift <= 0 } else { result.drift >= 0 }
+
   climb = slope.height - station_height
   temperature = @temperature - climb / 150
   fall = @snowfall * (100 + climb / 20) / 100
