@@ -60,3 +60,19 @@ test "an entry names the weather that matters to the snow" {
   expect sky(Weather { is_clear: true, temperature: -2 }).text.trim() == "sun"
   expect sky(Weather {}).text.trim() == "cloud"
 }
+
+test "each row shows the weather of its own date" (seed: Int) {
+  var frame = Frame.new((width, 30))
+  draw(edit frame, Season.new(seed), calendar.opening_day, none)
+  rows = frame.text().lines()
+  for day, report in weather.winter(seed)[..calendar.opening_day + 1] {
+    row = rows[heading_rows + calendar.opening_day - day].words().list().join(" ")
+    expect row.starts_with("{calendar.date(day)} ")
+    expect row.ends_with(" {report.wind_from.title} {report.wind} {report.temperature}")
+    if report.snowfall > 0 {
+      expect row.contains(
+        "{if report.temperature >= 1 { "rain" } else { "snow" }} {report.snowfall} "
+      )
+    }
+  }
+}
