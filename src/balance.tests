@@ -70,6 +70,42 @@ test "three pits a morning are usually enough to keep the job and most of the in
     >= survivors.sum(ending => ending.full_income) * 60
 }
 
+fn is_kept_on(ending: Season) -> Bool { ending.verdict() is :kept_on | :respected | :legend }
+
+test "winter by winter, reading the snow beats opening everything and closing everything" {
+  careful = play_seasons(:careful)
+  reckless = play_seasons(:reckless)
+  winters = List.filled_by(seasons, seed => seed)
+  expect winters.count(at => careful[at].income > reckless[at].income) * 100 >= seasons * 90
+  expect careful.all(ending => ending.income > 0)
+
+  // Neither of the others is ever kept on.
+  expect careful.count(ending => is_kept_on(ending)) * 2 > seasons
+}
+
+// Plays one winter with the closures that a careful patrol would make in another.
+fn play_misled(seed: Int) -> Season {
+  var now = Season.new(seed), elsewhere = Season.new(seed + 1)
+  loop {
+    for slope in rounds[now.day % rounds.size] { dig_and_tap(edit elsewhere, slope) }
+    for slope in Slope.all {
+      now.set_open(slope, looks_safe(elsewhere, slope))
+      elsewhere.set_open(slope, false)
+    }
+
+    now.start_lifts()
+    if now.is_over() { return now }
+    now.sleep()
+    elsewhere.start_lifts()
+    elsewhere.sleep()
+  }
+}
+
+test "it's the pits that pay, and not just closing runs now and then" {
+  endings = List.filled_by(seasons, seed => play_misled(seed))
+  expect endings.count(ending => is_kept_on(ending)) * 100 <= seasons * 10
+}
+
 // Returns a finished pit on every slope, for each morning of a season in which nothing opens.
 fn survey(seed: Int) -> List<List<Pit>> {
   var now = Season.new(seed), mornings = List<List<Pit>>()

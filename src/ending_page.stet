@@ -56,3 +56,13 @@ pub fn text(now: Season) -> List<Paragraph> {
     line("Winter", "{now.seed}"),
   ]
 }
+
+test "only a dismissal says that the career is over" {
+  expect Verdict.all.map(verdict => letter(verdict).title) == [
+    "Your career is over",
+    "The Ravenhorn can't pay its bills",
+    "You're kept on",
+    "A fine season",
+    "A legend of the Ravenhorn",
+  ]
+}
