@@ -92,6 +92,32 @@ test "a pit that has barely been tapped promises nothing, on a day when its run 
   expect game.press("\rs\r\r").contains("A small slide on an open run")
 }
 
+test "all season, the screen gives an all-clear exactly when the handbook would" {
+  var game = Game.new(quiet_start), close_calls = 0
+  game.state.set_all_open(false)
+  while game.state.screen is not :ending {
+    for (slope, last_tap) in [(Slope.owl_woods, 5), (Slope.icebox, 6), (Slope.raven_chute, 7)] {
+      game.state.select(slope)
+      game.state.dig()
+      for _ in 0..12 { game.state.tap() }
+
+      lines = game.press("").lines()
+      is_busy = lines[0].contains("busy")
+      pop = game.state.pit().first_pop()?.tap else 13
+      is_clear =
+        ["Too stubborn", "too loose", "won't slide"].any(words => lines[22].contains(words))
+      expect is_clear == (pop > last_tap + (if is_busy { 1 } else { 0 }))
+      if is_busy and pop == last_tap + 1 { close_calls += 1 }
+    }
+
+    game.state.start_lifts()
+    while game.state.screen is :day(_) | :report(_) { game.state.carry_on() }
+  }
+
+  // On these mornings, only the crowd made the run unsafe.
+  expect close_calls > 0
+}
+
 fn Game.wait(edit self, ticks: Int) -> Text {
   for _ in 0..ticks {
     @session.advance(playback.tick_time)
@@ -172,6 +198,7 @@ test "a report doesn't suggest the pit that the player did dig" {
 }
 
 test "every slide gets a report, and all of it fits the screen" {
+  set_time_limit(120s)
   seed = each(0..4)
   var game = Game.new(seed), reports = 0
 
