@@ -249,7 +249,7 @@ pub fn Season.start_lifts(edit self) {
 
   // The day adds exactly the takings of the open runs that didn't slide.
   claim @income == old @income + Slope.all.sum(slope => @earned_by(slope))
-  claim @full_income == old @full_income + Slope.all.sum(slope => @takings(slope))
+  claim @full_income == old @full_income + Slope.all.sum(slope => (old self).takings(slope))
 
   // Each slide on an open run adds the strikes for its depth.
   claim @strikes == old @strikes + @slides.sum(slid => strikes_owed(slid))
@@ -277,9 +277,9 @@ pub fn Season.start_lifts(edit self) {
     }
   }
 
+  @full_income += Slope.all.sum(slope => @takings(slope))
   (@phase, @slides) = (:evening, @todays_slides())
   @income += @earned_today()
-  @full_income += Slope.all.sum(slope => @takings(slope))
   @strikes += total_strikes(@slides)
 
   closed = Slope.all.filter(slope => not @is_open(slope))
