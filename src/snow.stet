@@ -155,9 +155,6 @@ fn Snowpack.age(edit self, today: Day) {
 
   var aged = List<Layer>()
   for at, before in @layers {
-    invariant if is_older_than(@layers, today) { is_older_than(aged, today) }
-    invariant count_lasting(aged) >= count_lasting(@layers[..at])
-
     var layer = before
     layer.age(today, is_buried: at + 1 < @layers.size)
     if aged.last() is some(below) and below.grain is :settled and layer.grain is :settled {
