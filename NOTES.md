@@ -2,6 +2,9 @@
 
 ## Open questions
 - SPEC.md doesn't ask for saved games, so there are none. A season is nine weeks, to fit one sitting.
+- Is bankruptcy "costing me my job" (rule 5)? It's taken not to be: closures can ruin the area, but only strikes end a career.
+- Should every winter be winnable (rule 7)? It's taken to mean most winters. The income target is fixed, and a simple, careful patrol goes bankrupt in about three winters of ten.
+- How alike should similar slopes be (rule 3)? It's taken to mean that a pit shifts the odds, and never settles them. It says least about Solarium from Sunrise Face, and about Cornice Bowl from Icebox. A slope that has slid has lost layers that its neighbors still have.
 
 ## Rules that must always hold
 1. A slide breaks on a layer that a pit on that slope would have shown me that morning.

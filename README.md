@@ -22,22 +22,56 @@ It's laid out for a terminal of 80 by 24 or more, and looks best in true color.
 | `?`, `q` | Read the handbook, which has the scoring, or quit. |
 
 ## What's proved
+The numbers are those of the rules in NOTES.md. Each proof covers the calls that return.
+
+**Slides and pits (1, 4)**
 - A pit and a slide on the same slope and day have the same column of snow. The layer that fails is
-  one that this column pops on by tap 8, and a pit that was tapped far enough did pop on it.
-- Given a day's jolt, a column slides exactly when it would pop by that tap, and closing a run never
-  causes a slide. Which tap breaks a layer, and how the jolt is rolled, are only tested.
+  the first that this column pops on, by tap 8. A pit that has popped at all popped on that layer,
+  and so has one that was tapped as far as the day's worst jolt.
+- Given a day's jolt, a run slides exactly when its column would pop by that tap, and closing it
+  never causes a slide. How the jolt is rolled, and whether a break pops or crumbles, are only tested.
+- "Nothing pops", "Too stubborn" and "too loose to slide" are never said of a run that can slide that
+  day, after any number of taps, and a finished pit on any other run says one of them. "solid" and
+  "loose" on the map are as safe. The proof stops at those words, and drawing them is only tested.
 - A morning never has more than three pits, and you can always dig until you have three.
-- A closed run adds nothing to the income or the strikes. A day adds strikes exactly when an open run
-  slides, and the verdict is dismissal exactly when there are five or more.
+
+**Snow and weather (2, 3)**
+- Each slope starts with what the logged weather left on that slope. Each night takes away what
+  slid, on a closed run too, and applies the log's newest entry. No other action changes the snow.
+- A slope gets snow or rain exactly when the log has some, and sugar only under a cold, clear sky.
+  A night only adds layers of a kind that its weather makes, and frost or a melt always leaves one.
+  How deep and how strong they are is only tested.
+- No weather lowers the number of weak sugar layers that span six days or more. Only a slide does.
+- On any day, a slope gets at most a quarter more snow or rain than a similar one, and never melts
+  while that one frosts. That their pits then agree is only tested.
+
+**The score (5)**
+- A day adds exactly the takings of the open runs that didn't slide, and 1, 2 or 5 strikes for each
+  slide on an open run, by its depth. No other action changes either. What a run's takings are, and
+  which days pay double, are only tested.
+- Only five strikes end a season early, and the verdict is dismissal exactly when there are five or
+  more. Otherwise it goes by 60%, 70% and 80% of the full income.
+
+**Reports (6)**
+- Carrying on from the evening goes through each slide's report in turn, and neither the next dawn
+  nor the verdict can come before the last. What a report looks like is only tested.
+- A clue about a pit gives a break only if your taps reached it, and gives one if they reached any on
+  that layer. Which layers count as the same, and which clues are gathered, are only tested.
 
 ## What's only tested
-- How weather builds the layers, and what open runs earn.
-- The balance, over simulated seasons. A pit's warning holds for similar slopes at least 85% of the
-  time, and December's sugar is still dangerous in February in most winters. Opening everything ends
-  a career, closing everything ruins the area, and a careful patrol usually keeps its job.
-- That every slide gets its report and its clues, and everything else on the screen.
+These are measured over 20 or 60 fixed winters, so a single winter may do worse.
+- For every pair of similar slopes, "in danger" being a pop by tap 8: after a green sign on one, the
+  other is in danger on at most 30% of mornings, and a third less often than usual. After a pop by
+  tap 6, it's in danger on at least 55%, and the average over all pairs is at least 85%.
+- December's sugar is still dangerous in February in at least 70% of winters.
+- Opening everything ends a career, and closing everything ruins the area. A simple, careful patrol
+  avoids dismissal in at least 85% of winters, and is kept on in more than half. With another
+  winter's pits, it's kept on in at most 10%.
 
-That digging and closing happen only at dawn is checked at run time, as are indexes and arithmetic.
+The weather generator, the keys and everything that's drawn are only tested too.
+
+It's checked at run time that digging and closing happen only at dawn, and that a new winter starts
+only from the verdict. So are indexes and arithmetic.
 
 ## The code
 The rules know nothing of the screen. In src/, `weather` feeds `snow`, which `pit` and `slide` both
