@@ -39,8 +39,8 @@ The numbers are those of the rules in NOTES.md. Each proof covers the calls that
 - Each slope starts with what the logged weather left on that slope. Each night takes away what
   slid, on a closed run too, and applies the log's newest entry. No other action changes the snow.
 - A slope gets snow or rain exactly when the log has some, and sugar only under a cold, clear sky.
-  A night only adds layers of a kind that its weather makes, and frost or a melt always leaves one.
-  How deep and how strong they are is only tested.
+  A layer that's dated last night is of a kind that the night's weather makes, and frost or a melt
+  always leaves one. How deep and how strong layers are, and how they age, are only tested.
 - No weather lowers the number of weak sugar layers that span six days or more. Only a slide does.
 - On any day, a slope gets at most a quarter more snow or rain than a similar one, and never melts
   while that one frosts. That their pits then agree is only tested.

@@ -28,9 +28,10 @@ pub type App {
   claim (@screen is :map | :pit(_)) == (@season.phase is :dawn)
   claim if @screen is :report(at) { at < @season.slides.size }
   claim if @screen is :ending { @season.is_over() }
-  // No report is skipped. They come one at a time, and the next dawn waits for the last of them.
+  // No report is skipped. They come one at a time, and the next dawn or the verdict waits for the
+  // last.
   claim every pub method except [replay_winter, next_winter] {
-    if @season.day == old @season.day {
+    if @season.day == old @season.day and @screen is not :ending {
       reports_reached(@screen, @season) <= reports_reached(old @screen, old @season) + 1
     } else {
       reports_reached(old @screen, old @season) == (old @season).slides.size
