@@ -170,6 +170,13 @@ test "a deep crumble isn't called solid" {
   expect game.press("\r").contains("open   loose")
 }
 
+test "a player who stops at the last tap that matters is warned about similar slopes" {
+  var game = Game.new(0)
+  expect game.press("5d" + "t".repeat(8)).contains("A similar slope may have a slab.")
+  expect game.press("\r").contains("open   loose")
+  expect game.press("s\r\r").contains("Larch Glades at dawn")
+}
+
 test "a slide's report shows the layer that failed, and the player's own pits" {
   var game = Game.new(12)
   screen = game.press("3d" + "t".repeat(12) + "1dtt\r4cs\r\r")
