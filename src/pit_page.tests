@@ -71,3 +71,24 @@ test "a pop that no day could set off doesn't hide the warning about similar slo
     expect column.pit_tag(dug).text == tag and words(now, dug).contains(says)
   }
 }
+
+test "from tap 8 on, a pit warns about similar slopes exactly when it's weak and has no slab" {
+  now = morning(false)
+  cover = each(19, 20, 39, 40)
+  for lower in 1..=13 {
+    for upper in 1..=13 {
+      layers = column_of([
+        (:crust, 1, lower),
+        (:settled, 40, 13),
+        (:sugar, 5, upper),
+        (:powder, cover, 13),
+      ])
+      is_loose = upper <= 8 and lower > 8 and 20 <= cover < 40
+      for taps in 8..=12 {
+        dug = Pit { slope: :icebox, day: now.day, column: layers, taps }
+        expect (column.pit_tag(dug).text == "loose") == is_loose
+        expect words(now, dug).contains("A similar slope may have a slab.") == is_loose
+      }
+    }
+  }
+}
