@@ -18,7 +18,8 @@
 ## Other rules
 - The log's entry for a date covers the 24 hours before its dawn. The snow doesn't change during the day.
 - A column takes 12 taps. A break pops under 20 cm of snow or more, where powder counts for half, and otherwise crumbles and can't slide.
-- A pit reads "loose", and warns about the slopes like it, if it crumbles by tap 8 under 20 cm or more and doesn't pop by then. A later pop doesn't hide that.
+- A pit reads "loose", and warns about the slopes like it, if it crumbles by tap 8 under 20 cm or more and doesn't pop by then. That shows from tap 8 on, and a later pop doesn't hide it.
+- An unfinished pit that hasn't popped and isn't "loose" reads "held" and its taps, even if it has crumbled.
 - A day jolts a run by 0, 1 or 2 taps for its pitch, one more if it's busy or one less if it's closed, and 0 to 5 for luck. Bad luck is rare, and is fixed by the winter's number.
 - A slide fails on the first layer to pop, or the deeper of two. It takes that layer and all above it, on a closed run too.
 - Weekends, December 25 to January 1, and days with 20 cm of new snow are busy, and pay double.

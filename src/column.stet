@@ -105,12 +105,7 @@ pub fn pit_tag(dug: Pit) -> Run {
 // A pit that only crumbled early is safe itself, but warns about slopes that have more slab. That
 // matters more than a pop which comes too late for any day to set it off.
 pub fn crumbled_early(dug: Pit) -> Bool {
-  is_safe = if dug.first_pop() is some(pop) {
-    pop.tap > slide.worst_jolt
-  } else {
-    dug.is_finished()
-  }
-
+  is_safe = dug.taps >= slide.worst_jolt and pit.first_pop(dug.column, slide.worst_jolt) is none
   is_safe and dug.breaks().any(found => {
     found.tap <= slide.worst_jolt and dug.column.depth_above(found.layer) >= pit.slab_depth
   })

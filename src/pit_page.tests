@@ -46,16 +46,18 @@ test "the line says that a run is safe only once the taps have shown it" {
   }
 }
 
-test "an early crumble gives no all-clear while a pop may still come" {
+test "an early crumble gives no all-clear while a dangerous pop may still come" {
   now = morning(false)
   loose = column_of([(:sugar, 5, 2), (:powder, 30, 13)])
-  for taps in 2..12 {
+  for taps in 2..8 {
     expect words(now, Pit { slope: :icebox, day: now.day, column: loose, taps })
       .ends_with("Keep tapping.")
   }
 
-  expect words(now, Pit { slope: :icebox, day: now.day, column: loose, taps: 12 })
-    .starts_with("Weak, but too loose to slide today.")
+  for taps in 8..=12 {
+    expect words(now, Pit { slope: :icebox, day: now.day, column: loose, taps })
+      .starts_with("Weak, but too loose to slide today.")
+  }
 }
 
 test "a pop that no day could set off doesn't hide the warning about similar slopes" {
