@@ -204,6 +204,33 @@ test "a report doesn't suggest the pit that the player did dig" {
   expect screen.contains("Your Icebox pit today broke") and not screen.contains("would have shown")
 }
 
+// Closes every run, and goes on to the dawn of this date.
+fn Game.wait_until(edit self, date: Str) {
+  while calendar.date(@state.season.day) != date {
+    @state.set_all_open(false)
+    @state.start_lifts()
+    while @state.screen is :day(_) | :report(_) { @state.carry_on() }
+  }
+}
+
+// Runs the day, and returns the screen with the report on this slope's slide.
+fn Game.report_on(edit self, slope: Slope) -> Text {
+  var screen = @press("s\r")
+  at = @state.season.slides.find_where(slid => slid.slope == slope) else panic("it should slide")
+  for _ in 0..=at { screen = @press("\r") }
+  screen
+}
+
+const whole_pit = "dtttttttttttt\r"
+
+test "a report quotes a pit's warning, and not a harmless break on snow of the same dates" {
+  var game = Game.new(208, (120, 24))
+  game.wait_until("Feb 3")
+  expect game.press("5" + whole_pit + "d").contains("crust     Jan 27-28     POP 5")
+  game.wait_until("Feb 4")
+  expect game.report_on(:solarium).contains("pit on Feb 3 broke on this layer: POP 5.")
+}
+
 test "every slide gets a report, and all of it fits the screen" {
   set_time_limit(120s)
   seed = each(0..4)
