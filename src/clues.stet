@@ -36,6 +36,15 @@ fn finding(dug: Pit, slid: Slide) -> Finding {
     }
   }
 
+  // No break that could have warned the player is played down, whichever part of the layer it's on.
+  claim every at, layer in dug.column.layers {
+    if layer.matches(slid.layer()) and dug.seen(at) is some(warning) and warning.tap <= 8 {
+      result is :broke(told)
+        and told.tap <= 8
+        and (not warning.pops or (told.pops and told.tap <= warning.tap))
+    }
+  }
+
   var found = Finding.absent
   for at, layer in dug.column.layers {
     if not layer.matches(slid.layer()) { continue }
