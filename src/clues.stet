@@ -23,6 +23,17 @@ pub data Clues {
   earlier_slide: Slide?,  // The latest one on the same layer, before the slide's day.
 }
 
+// Whether a break came soon enough for some day's jolt to reach it.
+fn is_warning(seen: Break) -> Bool { seen.tap <= slide.worst_jolt }
+
+fn is_dangerous(seen: Break) -> Bool { seen.pops and is_warning(seen) }
+
+// A pop that could be a slide says most, and otherwise the sooner break does.
+fn is_more_telling(one: Break, other: Break) -> Bool {
+  if is_dangerous(one) == is_dangerous(other) { one.tap < other.tap } else { is_dangerous(one) }
+}
+
+// What's one layer on the slope that slid may be several in this pit, with other snow between them.
 fn finding(dug: Pit, slid: Slide) -> Finding {
   // The player is only reminded of a break that their taps reached, on a layer like the failed one.
   claim if result is :broke(seen) {
@@ -48,8 +59,12 @@ fn finding(dug: Pit, slid: Slide) -> Finding {
   var found = Finding.absent
   for at, layer in dug.column.layers {
     if not layer.matches(slid.layer()) { continue }
-    if dug.seen(at) is some(seen) { return :broke(seen) }
-    found = if dug.column.buried_on(at) is none { :unburied } else { :held(dug.taps) }
+    if dug.seen(at) is some(seen) {
+      if found is :broke(other) and not is_more_telling(seen, other) { continue }
+      found = :broke(seen)
+    } else if found is not :broke(_) {
+      found = if dug.column.buried_on(at) is none { :unburied } else { :held(dug.taps) }
+    }
   }
 
   found

@@ -1,4 +1,5 @@
 import ./mountain { Slope }
+import ./samples { column_of }
 import ./snow { Snowpack }
 
 // This winter opens just after a windy storm, and its December sugar is touchy.
@@ -94,4 +95,21 @@ test "no clue is left out" (seed: Int, first: Slope) {
     earlier.extend(now.slides)
     now.sleep()
   }
+}
+
+test "of two parts of the failed layer, a pit's clue is the one that says most" {
+  (lower, upper, cover, told) = each(
+    (9, 5, 40, Break { layer: 2, tap: 5, pops: true }),
+    (5, 9, 40, Break { layer: 0, tap: 5, pops: true }),
+    (5, 5, 40, Break { layer: 0, tap: 5, pops: true }),
+    (8, 3, 30, Break { layer: 0, tap: 8, pops: true }),
+    (9, 3, 30, Break { layer: 2, tap: 3, pops: false }),
+    (9, 13, 30, Break { layer: 0, tap: 9, pops: true }),
+  )
+  var whole = column_of([(:sugar, 3, 1), (:wind_slab, 30, 13)])
+  whole.layers[0].last_day = 2
+  slid = slide.release(:icebox, 3, whole, :ordinary, 0) else panic("it should slide")
+  column =
+    column_of([(:sugar, 1, lower), (:settled, 30, 13), (:sugar, 1, upper), (:powder, cover, 13)])
+  expect finding(Pit { slope: :owl_woods, day: 3, column, taps: 12 }, slid) == :broke(told)
 }
