@@ -231,6 +231,17 @@ test "a report quotes a pit's warning, and not a harmless break on snow of the s
   expect game.report_on(:solarium).contains("pit on Feb 3 broke on this layer: POP 5.")
 }
 
+test "a report doesn't lose the one pit that warned behind newer ones that said nothing" {
+  var game = Game.new(260, (120, 24))
+  for (date, slopes) in [("Jan 19", "6"), ("Jan 20", "57"), ("Jan 21", "5")] {
+    game.wait_until(date)
+    for digit in slopes.chars { _ = game.press("{digit}{whole_pit}") }
+  }
+
+  screen = game.report_on(:solarium)
+  expect screen.contains("Your Solarium pit on Jan 19 crumbled on this layer at tap 3.")
+}
+
 test "every slide gets a report, and all of it fits the screen" {
   set_time_limit(120s)
   seed = each(0..4)
