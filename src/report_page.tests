@@ -77,3 +77,29 @@ test "a pit that didn't break says why not" {
     "Your Icebox pit on Dec 12 didn't have this layer.",
   ]
 }
+
+// The tap at which each recent pit broke on the failed layer. At 13, the layer held.
+type BreakTap = Int where 1 <= it <= 13
+type BreakTaps = List<BreakTap> where it.size <= 9
+
+test "no pit that warned is left out for one that didn't" (taps: BreakTaps, pops: Bool) {
+  pits = List.filled_by(taps.size, at => {
+    finding: Finding = if taps[at] == 13 {
+      :held(12)
+    } else {
+      :broke(Break { layer: 1, tap: taps[at], pops })
+    }
+
+    clue(Slope.all[at], 20, finding)
+  })
+
+  told = lines(Clues { ..no_clues, pits })
+  var warnings = List<Bool>(), others = List<Bool>()
+  for at, tap in taps {
+    edit are_listed = if tap <= 8 { warnings } else { others }
+    are_listed.push(told.any(line => line.starts_with("Your {Slope.all[at].title} pit")))
+  }
+
+  // Within each kind, the newer pits get the room.
+  expect warnings + others == List.filled_by(taps.size, at => at < 3)
+}
