@@ -27,6 +27,6 @@
 - A slide on an open run is 1 strike, 2 from 60 cm deep, and 5 from 120 cm. Five end the career, and strikes never expire.
 - The verdict on February 14 goes by the share of the full income: under 60% is bankruptcy, then kept on, a fine season from 70% and a legend from 80%. The targets are the same in every winter, so some winters are much harder.
 - Slopes are alike if they face within 45 degrees and lie within 400 m in height.
-- A report lists up to three pits from the last three mornings, on that slope or one like it, newest first.
+- A report lists up to three pits from the last three mornings, on that slope or one like it. Those that broke on the failed layer by tap 8 come first, and then the rest, each newest first.
 - Layers on two slopes count as the same if they're of one kind and their dates overlap. If a pit broke on several that count, a report gives the first to pop by tap 8, or else the first to break.
 - A terminal smaller than 80 by 24 still plays, with some of the screen cut off.

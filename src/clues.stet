@@ -19,12 +19,14 @@ pub data Clues {
   snow: Int,              // The cm that recently fell on the slope,
   rain: Int,              // the mm of rain,
   was_wind_loaded: Bool,  // and whether the wind was blowing snow onto it.
-  pits: List<PitClue>,    // Recent pits on the slope or one like it, with the most telling first.
+  pits: List<PitClue>,    // Recent pits on the slope or one like it, with the newest first.
   earlier_slide: Slide?,  // The latest one on the same layer, before the slide's day.
 }
 
 // Whether a break came soon enough for some day's jolt to reach it.
 fn is_warning(seen: Break) -> Bool { seen.tap <= slide.worst_jolt }
+
+pub fn PitClue.has_warned(self) -> Bool { @finding is :broke(seen) and is_warning(seen) }
 
 fn is_dangerous(seen: Break) -> Bool { seen.pops and is_warning(seen) }
 

@@ -53,7 +53,9 @@ fn clue_list(found: Clues, slid: Slide) -> List<Paragraph> {
     ])
   }
 
-  lines + found.pits.first_items(max_pit_clues).map(clue => pit_story(clue, slid))
+  // There isn't room for every pit, so those that warned go first.
+  pits = found.pits.sorted_by(clue => not clue.has_warned())
+  lines + pits.first_items(max_pit_clues).map(clue => pit_story(clue, slid))
 }
 
 table origin(grain: Grain) -> Str {
