@@ -242,6 +242,19 @@ test "a report doesn't lose the one pit that warned behind newer ones that said 
   expect screen.contains("Your Solarium pit on Jan 19 crumbled on this layer at tap 3.")
 }
 
+// The dates that the log marks, from the newest.
+fn marked_dates(screen: Str) -> List<Text> {
+  screen.lines().filter_map(line => line.cut_text("▌").1.map(entry => Text(entry[..6].trim())))
+}
+
+test "the log doesn't credit sugar to a snowfall that came between its frosts" {
+  var game = Game.new(10)
+  game.wait_until("Feb 8")
+  screen = game.press("9d")
+  expect screen.contains("sugar     Feb 1-8")
+  expect marked_dates(screen) == ["Feb 8", "Feb 3", "Feb 1"]
+}
+
 test "every slide gets a report, and all of it fits the screen" {
   set_time_limit(120s)
   seed = each(0..4)
