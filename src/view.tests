@@ -255,6 +255,43 @@ test "the log doesn't credit sugar to a snowfall that came between its frosts" {
   expect marked_dates(screen) == ["Feb 8", "Feb 3", "Feb 1"]
 }
 
+type Morning = Int where calendar.opening_day <= it <= calendar.closing_day
+
+test "the log marks only days whose weather on that slope could make the layer" (
+  seed: Int,
+  morning: Morning,
+  slope: Slope,
+) {
+  // The whole log fits on a screen this tall.
+  var game = Game.new(seed, (80, 90))
+  game.wait_until(calendar.date(morning))
+  now = copy game.state.season
+  has_slid = now.past_slides.any(slid => slid.slope == slope)
+  var screen = game.press("{slope.number()}d")
+  for layer in game.state.pit().column.layers.reversed() {
+    marked = marked_dates(screen)
+    expect marked.first() == calendar.date(layer.last_day)
+      and marked.last() == calendar.date(layer.first_day)
+    for day, report in now.log() {
+      if not marked.has(calendar.date(day)) { continue }
+      got = report.on(slope)
+      expect match layer.grain {
+        :sugar => got.surface is :frosts
+        :crust => got.surface is :melts
+        :powder | :wind_slab => got.snow > 0 or got.drift > 0
+        :settled => got.snow > 0 or got.drift > 0 or got.surface is not :unchanged
+      }
+    }
+
+    // These grow by a cm a day, though a slide may have taken what some of those days left.
+    if layer.grain is :sugar | :crust {
+      expect marked.size == layer.depth or (has_slid and marked.size > layer.depth)
+    }
+
+    screen = game.press(down)
+  }
+}
+
 test "every slide gets a report, and all of it fits the screen" {
   set_time_limit(120s)
   seed = each(0..4)
