@@ -17,6 +17,7 @@
 
 ## Other rules
 - The log's entry for a date covers the 24 hours before its dawn. The snow doesn't change during the day.
+- A layer's dates are the first and last days that added to it. The log marks the days from one to the other whose weather on that slope makes that kind of layer.
 - A column takes 12 taps. A break pops under 20 cm of snow or more, where powder counts for half, and otherwise crumbles and can't slide.
 - A pit reads "loose", and warns about the slopes like it, if it crumbles by tap 8 under 20 cm or more and doesn't pop by then. That shows from tap 8 on, and a later pop doesn't hide it.
 - An unfinished pit that hasn't popped and isn't "loose" reads "held" and its taps, even if it has crumbled.

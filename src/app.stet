@@ -109,10 +109,10 @@ pub fn App.leave_pit(edit self) {
   @screen = :map
 }
 
-// The layer whose days are picked out in the weather log.
-pub fn App.layer_in_focus(self) -> Layer? {
+// The layer whose days are picked out in the weather log, and the slope that it's on.
+pub fn App.layer_in_focus(self) -> (Layer, Slope)? {
   :pit(cursor) = @screen else return none
-  @pit().column.layers.get(cursor)
+  (try @pit().column.layers.get(cursor), @selected)
 }
 
 pub fn App.start_lifts(edit self) {

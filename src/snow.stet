@@ -21,7 +21,7 @@ pub table Grain | title: Str  | fresh: Int | healing: Int | strain: Int {
 
 pub type Depth = Size where it >= 1
 
-// The weather from `first_day` to `last_day` made this layer. Its depth is in cm.
+// `first_day` and `last_day` are the first and last whose weather added to it. Its depth is in cm.
 pub data Layer { grain: Grain, depth: Depth, bond: Size, first_day: Day, last_day: Day }
 
 // The layers are in order from the ground up.
@@ -90,7 +90,7 @@ spec fn is_lasting(layer: Layer) -> Bool {
 
 spec fn count_lasting(layers: [Layer]) -> Int { layers.count(layer => is_lasting(layer)) }
 
-spec fn could_make(got: SlopeWeather, grain: Grain) -> Bool {
+fn could_make(got: SlopeWeather, grain: Grain) -> Bool {
   match grain {
     :powder => got.snow > 0 or got.drift > 0
     :wind_slab => got.drift > 0
@@ -98,6 +98,14 @@ spec fn could_make(got: SlopeWeather, grain: Grain) -> Bool {
     :sugar => got.surface is :frosts
     :settled => false
   }
+}
+
+// A layer that lies on the surface can grow again after a break, so not every day between its dates
+// had a part in it. Settled snow may have begun as any grain.
+pub fn Layer.is_from(self, day: Day, got: SlopeWeather) -> Bool {
+  if day < @first_day or day > @last_day { return false }
+  if @grain is :settled { return Grain.all.any(grain => could_make(got, grain)) }
+  could_make(got, @grain)
 }
 
 // No layer is dated after `today`, and those dated today are of a kind that its weather makes.

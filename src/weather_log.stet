@@ -2,6 +2,7 @@
 // weather has the color of the layer that it leaves.
 import extra/tui { Frame, Run }
 import ./calendar { Day }
+import ./mountain { Slope }
 import ./paint { run, strong }
 import ./season { Season }
 import ./snow { Layer }
@@ -12,14 +13,19 @@ const heading_rows = 2
 
 // Draws the log from the day `top` backward. If there's a layer in `focus`, it marks the days that
 // made it, and scrolls to them.
-pub fn draw(edit frame: Frame, now: Season, top: Day, focus: Layer?) {
-  newest = if focus is some(layer) { min(layer.last_day + frame.rows / 3, now.day) } else { top }
+pub fn draw(edit frame: Frame, now: Season, top: Day, focus: (Layer, Slope)?) {
+  newest = if focus is some((layer, _)) {
+    min(layer.last_day + frame.rows / 3, now.day)
+  } else {
+    top
+  }
+
   frame.put_row(1, 0, [strong("Weather log"), run(" at 2,400 m", paint.gray)])
   frame.put(1, 1, "       sky      wind    °C", paint.ink(paint.gray))
   for row in 0..min(frame.rows - heading_rows, newest + 1) {
     day = newest - row
     frame.put_row(1, heading_rows + row, entry(now.log()[day], day, is_today: day == now.day))
-    if focus is some(layer) and layer.first_day <= day <= layer.last_day {
+    if focus is some((layer, slope)) and layer.is_from(day, now.log()[day].on(slope)) {
       frame.put(0, heading_rows + row, "▌", paint.ink(paint.gold))
     }
   }
