@@ -242,6 +242,13 @@ test "a report doesn't lose the one pit that warned behind newer ones that said 
   expect screen.contains("Your Solarium pit on Jan 19 crumbled on this layer at tap 3.")
 }
 
+test "a report allows for the wind, when powder dates from a day with no snowfall" {
+  var game = Game.new(5, (120, 24))
+  game.wait_until("Jan 24")
+  expect game.press("").contains("Jan 21 cloud")
+  expect game.report_on(:gale_ridge).contains("The powder that fell or blew in on Jan 21.")
+}
+
 // The dates that the log marks, from the newest.
 fn marked_dates(screen: Str) -> List<Text> {
   screen.lines().filter_map(line => line.cut_text("▌").1.map(entry => Text(entry[..6].trim())))
