@@ -3,6 +3,7 @@ import ./mountain { Slope }
 import ./pit { Break }
 import ./samples { column_of }
 import ./slide
+import ./weather { SlopeWeather, Surface }
 
 // The layers are dated Nov 23, 24, 25 and 26, and the second one fails.
 fn slide_on(grain: Grain) -> Slide {
@@ -30,6 +31,28 @@ test "the report names the layer that failed, its dates and its load" {
   )
   expect words(layer_story(slide_on(grain)))
     == "The {story} on Nov 24. It was buried on Nov 25, and had 38 cm on top."
+}
+
+test "however a layer was made, the report names a cause that its day really had" {
+  got = SlopeWeather {
+    snow: each(0, 2, 12),
+    drift: each(-12, -2, 0, 2, 12),
+    surface: each(Surface.all),
+  }
+
+  var pack = column_of([(:powder, 20, 13)])
+  pack.weather(1, got)
+
+  causes = [
+    ("fell", got.snow > 0),
+    ("blew in", got.drift > 0),
+    ("sun or rain", got.surface is :melts),
+    ("frost", got.surface is :frosts),
+  ]
+  for layer in pack.layers.filter(layer => layer.last_day == 1) {
+    story = words(layer_story(slide_on(layer.grain)))
+    expect causes.any(((cause, has_happened)) => has_happened and story.contains(cause))
+  }
 }
 
 test "with no clues, the report says what a pit would have shown" {
