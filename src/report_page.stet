@@ -59,8 +59,8 @@ fn clue_list(found: Clues, slid: Slide) -> List<Paragraph> {
 }
 
 table origin(grain: Grain) -> Str {
-  :powder    => "that fell"
-  :settled   => "snow that fell"
+  :powder    => "that fell or blew in"
+  :settled   => "snow that built up"
   :wind_slab => "that blew in"
   :crust     => "left by sun or rain"
   :sugar     => "grown by frost"

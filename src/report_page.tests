@@ -23,8 +23,8 @@ fn lines(found: Clues) -> List<Text> { clue_list(found, slide_on(:sugar)).map(li
 
 test "the report names the layer that failed, its dates and its load" {
   (grain, story) = each(
-    (Grain.powder, "powder that fell"),
-    (Grain.settled, "settled snow that fell"),
+    (Grain.powder, "powder that fell or blew in"),
+    (Grain.settled, "settled snow that built up"),
     (Grain.wind_slab, "wind slab that blew in"),
     (Grain.crust, "crust left by sun or rain"),
     (Grain.sugar, "sugar grown by frost"),
