@@ -67,6 +67,8 @@ pub type Season {
   claim every method except [sleep] {
     @pits.size >= (old @pits).size and every at, dug in old @pits { @pits[at].slope == dug.slope }
   }
+  // Nothing but the player's decision opens or closes a run.
+  claim every method except [set_open] { @open == old @open }
   // Only running the lifts changes the score.
   claim every method except [start_lifts] {
     @income == old @income and @full_income == old @full_income and @strikes == old @strikes
@@ -153,6 +155,9 @@ pub fn Season.is_open(self, slope: Slope) -> Bool { @open[Int(slope)] }
 // A run stays as it's set from one morning to the next.
 pub fn Season.set_open(edit self, slope: Slope, is_open: Bool) {
   require @phase is :dawn
+  claim every other: Slope {
+    @open[Int(other)] == if other == slope { is_open } else { (old @open)[Int(other)] }
+  }
 
   @open[Int(slope)] = is_open
 }
@@ -207,7 +212,25 @@ fn Season.todays_slides(self) -> List<Slide> {
     result.first_where(slid => slid.slope == slope) == @release(slope, @open[Int(slope)])
   }
 
-  Slope.all.filter_map(slope => @release(slope, @is_open(slope)))
+  claim every slope: Slope { result.count(slid => slid.slope == slope) <= 1 }
+
+  var slides = List<Slide>()
+  for done, slope in Slope.all {
+    invariant every slid in slides { Int(slid.slope) < done }
+    invariant every other: Slope {
+      slides.count(slid => slid.slope == other) <= if Int(other) < done { 1 } else { 0 }
+    }
+
+    invariant every other: Slope {
+      if Int(other) < done {
+        slides.first_where(slid => slid.slope == other) == @release(other, @open[Int(other)])
+      }
+    }
+
+    if @release(slope, @is_open(slope)) is some(slid) { slides.push(slid) }
+  }
+
+  slides
 }
 
 spec fn Season.earned_by(self, slope: Slope) -> Int {
@@ -246,6 +269,9 @@ pub fn Season.start_lifts(edit self) {
   claim every slope: Slope {
     @slide_on(slope) == (old self).release(slope, @open[Int(slope)])
   }
+
+  // No slide is reported or paid for twice.
+  claim every slope: Slope { @slides.count(slid => slid.slope == slope) <= 1 }
 
   // The day adds exactly the takings of the open runs that didn't slide.
   claim @income == old @income + Slope.all.sum(slope => @earned_by(slope))
