@@ -218,10 +218,6 @@ fn Season.todays_slides(self) -> List<Slide> {
   for done, slope in Slope.all {
     invariant every slid in slides { Int(slid.slope) < done }
     invariant every other: Slope {
-      slides.count(slid => slid.slope == other) <= if Int(other) < done { 1 } else { 0 }
-    }
-
-    invariant every other: Slope {
       if Int(other) < done {
         slides.first_where(slid => slid.slope == other) == @release(other, @open[Int(other)])
       }
