@@ -32,7 +32,8 @@ The numbers are those of the rules in NOTES.md. Each proof covers the calls that
   never causes a slide. How the jolt is rolled, and whether a break pops or crumbles, are only tested.
 - "Nothing pops", "Too stubborn" and "too loose to slide" are never said of a run that can slide that
   day, after any number of taps, and a finished pit on any other run says one of them. "solid" and
-  "loose" on the map are as safe. The proof stops at those words, and drawing them is only tested.
+  "loose" on a run's sign are as safe. The proof stops at those words. Drawing them is only tested,
+  and so is when a pit warns about similar slopes.
 - A morning never has more than three pits, and you can always dig until you have three.
 
 **Snow and weather (2, 3)**
@@ -43,12 +44,13 @@ The numbers are those of the rules in NOTES.md. Each proof covers the calls that
   always leaves one. How deep and how strong layers are, and how they age, are only tested.
 - No weather lowers the number of weak sugar layers that span six days or more. Only a slide does.
 - On any day, a slope gets at most a quarter more snow or rain than a similar one, and never melts
-  while that one frosts. That their pits then agree is only tested.
+  while that one frosts. Which slopes are similar, and that their pits agree, are only tested.
 
 **The score (5)**
+- A run stays as it was last set. Digging, tapping, the day and the night never open or close it.
 - A day adds exactly the takings of the open runs that didn't slide, and 1, 2 or 5 strikes for each
-  slide on an open run, by its depth. No other action changes either. What a run's takings are, and
-  which days pay double, are only tested.
+  slide on an open run, by its depth. No slide counts twice, and no other action changes either
+  total. What a run's takings are, and which days pay double, are only tested.
 - Only five strikes end a season early, and the verdict is dismissal exactly when there are five or
   more. Otherwise it goes by 60%, 70% and 80% of the full income.
 
@@ -56,7 +58,9 @@ The numbers are those of the rules in NOTES.md. Each proof covers the calls that
 - Carrying on from the evening goes through each slide's report in turn, and neither the next dawn
   nor the verdict can come before the last. What a report looks like is only tested.
 - A clue about a pit gives a break only if your taps reached it, and gives one if they reached any on
-  that layer. Which layers count as the same, and which clues are gathered, are only tested.
+  that layer. If one came by tap 8, so does the one it gives, and a pop by then is never passed off
+  as a crumble or a later pop. Which layers count as the same, and which clues are gathered and
+  listed, are only tested.
 
 ## What's only tested
 These are measured over 20 or 60 fixed winters, so a single winter may do worse.

@@ -39,7 +39,7 @@ const harmless_load = 7
 // Snow that's this deep, in cm, passes on half of the strain of a new load.
 const cushion = 100
 
-// Each night of frost leaves sugar weaker for good, up to a point.
+// Each day from its first frost to its last leaves sugar weaker for good, up to a point.
 fn Layer.best_bond(self) -> Int {
   if @grain is not :sugar { return full_bond }
   max(full_bond - 8 * @days(), 105)
@@ -83,7 +83,7 @@ pub fn Snowpack.depth_above(self, at: Size) -> Int {
 // The day on which the snow that now covers a layer began to arrive.
 pub fn Snowpack.buried_on(self, at: Size) -> Day? { @layers.get(at + 1)?.first_day }
 
-// Sugar from six nights of frost or more, which still breaks in a pit once it's buried.
+// Sugar whose frosts span six days or more, which still breaks in a pit once it's buried.
 spec fn is_lasting(layer: Layer) -> Bool {
   layer.grain is :sugar and layer.last_day - layer.first_day >= 5 and layer.bond < 120
 }
