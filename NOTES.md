@@ -4,7 +4,7 @@
 - SPEC.md doesn't ask for saved games, so there are none. A season is nine weeks, to fit one sitting.
 - Is bankruptcy "costing me my job" (rule 5)? It's taken not to be: closures can ruin the area, but only strikes end a career.
 - Should every winter be winnable (rule 7)? It's taken to mean most winters. The income target is fixed, and a simple, careful patrol goes bankrupt in about three winters of ten. Even one that sees all nine pits and takes no risk goes bankrupt in one of twelve, as in winter 1028. The alternative is a target that follows the winter.
-- Should pits matter more than they do (rule 7)? A patrol that never digs, and closes a run after 30 cm of snow, rain and drift in three days, is kept on about as often as the careful one (60% to 63%), though it's dismissed more (28% to 10%). Opening everything makes a legend in about one winter of 750.
+- Should pits matter more than they do (rule 7)? A patrol that never digs, and closes a run after 30 cm of snow, rain and drift in three days, is kept on about as often as the careful one (60% against 63%), though it's dismissed more (28% against 10%). Opening everything makes a legend in about one winter of 750.
 - Should sugar's weakness go by its nights of frost (rule 2)? It goes by the days from its first frost to its last, so two nights that are six days apart last like a week's freeze, as on Last Light in winter 4. Counting nights would change how some winters play.
 - How alike should similar slopes be (rule 3)? It's taken to mean that a pit shifts the odds, and never settles them. It says least about Solarium from Sunrise Face, and about Cornice Bowl from Icebox. A slope that has slid has lost layers that its neighbors still have.
 

@@ -100,7 +100,7 @@ fn could_make(got: SlopeWeather, grain: Grain) -> Bool {
   }
 }
 
-// A layer that lies on the surface can grow again after a break, so not every day between its dates
+// A layer that lies on the surface can grow again after a pause, so not every day between its dates
 // had a part in it. Settled snow may have begun as any grain.
 pub fn Layer.is_from(self, day: Day, got: SlopeWeather) -> Bool {
   if day < @first_day or day > @last_day { return false }
