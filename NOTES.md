@@ -1,12 +1,7 @@
 # Notes
 
 ## Open questions
-- SPEC.md doesn't ask for saved games, so there are none. A season is nine weeks, to fit one sitting.
-- Is bankruptcy "costing me my job" (rule 5)? It's taken not to be: closures can ruin the area, but only strikes end a career.
-- Should every winter be winnable (rule 7)? It's taken to mean most winters. The income target is fixed, and a simple, careful patrol goes bankrupt in about three winters of ten. Even one that sees all nine pits and takes no risk goes bankrupt in one of twelve, as in winter 1028. The alternative is a target that follows the winter.
-- Should pits matter more than they do (rule 7)? A patrol that never digs, and closes a run after 30 cm of snow, rain and drift in three days, is kept on about as often as the careful one (60% against 63%), though it's dismissed more (28% against 10%). Opening everything makes a legend in about one winter of 750.
-- Should sugar's weakness go by its nights of frost (rule 2)? It goes by the days from its first frost to its last, so two nights that are six days apart last like a week's freeze, as on Last Light in winter 4. Counting nights would change how some winters play.
-- How alike should similar slopes be (rule 3)? It's taken to mean that a pit shifts the odds, and never settles them. It says least about Solarium from Sunrise Face, and about Cornice Bowl from Icebox. A slope that has slid has lost layers that its neighbors still have.
+None.
 
 ## Rules that must always hold
 1. A slide breaks on a layer that a pit on that slope would have shown me that morning.
@@ -16,10 +11,15 @@
 5. A closed run earns nothing and never costs me my job. Only a slide on an open run can end my career.
 6. After any slide I'm shown the layer that failed, and the clues that I had.
 7. Reading the snow pays: it beats opening everything, and it beats closing everything.
+8. A charge brings a slope down exactly when a pit there would pop by tap 6, on that very layer, and never costs me a strike.
+9. I never get more than 15 charges a winter, two a morning, or one a morning on any slope.
+10. Over many winters, charges aimed by pits earn more than none, and more than charges aimed by the weather alone. Opening everything still ends a career.
 
 ## Other rules
-- The log's entry for a date covers the 24 hours before its dawn. The snow doesn't change during the day.
+- There are no saved games.
+- The log's entry for a date covers the 24 hours before its dawn. Between one night and the next, only a slide changes the snow.
 - A layer's dates are the first and last days that added to it. The log marks the days from one to the other whose weather on that slope makes that kind of layer.
+- Sugar's weakness goes by the days from its first frost to its last, however few of them had frost.
 - A column takes 12 taps. A break pops under 20 cm of snow or more, where powder counts for half, and otherwise crumbles and can't slide.
 - A pit reads "loose", and warns about the slopes like it, if it crumbles by tap 8 under 20 cm or more and doesn't pop by then. That shows from tap 8 on, and a later pop doesn't hide it.
 - An unfinished pit that hasn't popped and isn't "loose" reads "held" and its taps, even if it has crumbled.
@@ -28,9 +28,18 @@
 - Weekends, December 25 to January 1, and days with 20 cm of new snow are busy, and pay double.
 - Runs start open, and stay as they were last set. An open run that slides earns nothing that day.
 - A slide on an open run is 1 strike, 2 from 60 cm deep, and 5 from 120 cm. Five end the career, and strikes never expire.
-- The verdict on February 14 goes by the share of the full income: under 60% is bankruptcy, then kept on, a fine season from 70% and a legend from 80%. The targets are the same in every winter, so some winters are much harder.
-- Slopes are alike if they face within 45 degrees and lie within 400 m in height.
+- The verdict on February 14 goes by the share of the full income: under 60% is bankruptcy, then kept on, a fine season from 70% and a legend from 80%. The targets are the same in every winter, so some winters may be unwinnable. Bankruptcy isn't losing the job (rule 5).
+- Slopes are alike if they face within 45 degrees and lie within 400 m in height. A pit only shifts the odds on them.
 - A report lists up to three pits from the last three mornings, on that slope or one like it. Those that broke on the failed layer by tap 8 come first, and then the rest, each newest first.
 - Layers on two slopes count as the same if they're of one kind and their dates overlap. If a pit broke on several that count, a report gives the first to pop by tap 8, or else the first to break.
+- A charge is fired at dawn, and costs no money and no pit. It's spent even if nothing moves, which is no all-clear. A refusal says why, and spends nothing.
+- A charge's slide plays on the map, and its report follows by itself or on Enter. Then it's the same dawn, on the map. A charge that moves nothing leaves the player where they were.
+- The day's usual jolt, with the same luck, falls on the snow that a charge left.
+- A charge's slide of 60 cm or more buries the run in debris. It counts as closed that day, for the jolt, the takings and the verdict's closures. Opening or closing it sets how it will be the next dawn.
+- Until the next dawn, a slope's sign says that it was fired on, and whether it slid.
+- A charge's slide takes that morning's pit on the slope, which still counts among the three. Its reading moves from the sign to the line under the map. There and in reports, it's marked as from before the charge, on later days too.
+- Any pit that's dug that morning in what a charge left warns that similar slopes may still have the lost layer.
+- A charge's slide is an earlier slide for every slide after it, including the same morning's second charge. The report on a day's slide says what that morning's charge on its slope did.
+- The verdict counts the charges and their slides apart from the other slides.
 - Quitting asks first only once the lifts have run, and before the verdict.
 - A terminal smaller than 80 by 24 still plays, with some of the screen cut off.
