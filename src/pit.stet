@@ -65,7 +65,10 @@ pub fn first_pop(column: Snowpack, taps: Int) -> Break? {
   first
 }
 
-pub data Pit { slope: Slope, day: Day, column: Snowpack, taps: Taps = 0 }
+// A pit is gone once a charge has brought its slope down. What it showed is still known.
+pub data Pit { slope: Slope, day: Day, column: Snowpack, taps: Taps = 0, is_gone: Bool = false }
+
+pub fn Pit.stands_on(self, slope: Slope) -> Bool { @slope == slope and not @is_gone }
 
 pub fn Pit.is_finished(self) -> Bool { @taps == max_taps }
 

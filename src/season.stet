@@ -4,11 +4,13 @@ import random
 import ./calendar { Day }
 import ./mountain { Slope, slope_count }
 import ./pit { Pit }
-import ./slide { Luck, Severity, Slide, Traffic }
+import ./slide { Charge, Luck, Severity, Slide, Traffic }
 import ./snow { Snowpack }
 import ./weather { Weather }
 
 pub const pits_per_morning = 3
+pub const charges_per_morning = 2
+pub const charges_per_season = 15
 
 // A slide on an open run counts against the patrol leader, whose career ends at five strikes.
 pub const max_strikes = 5
@@ -32,10 +34,12 @@ pub type Season {
   snow: [Snowpack; slope_count],
   pub readonly phase: Phase = :dawn,
   pub readonly open: [Bool; slope_count] = [true; slope_count],
-  pub readonly pits: List<Pit> = [],      // Today's.
-  pub readonly slides: List<Slide> = [],  // Today's.
+  pub readonly pits: List<Pit> = [],        // Today's.
+  pub readonly charges: List<Charge> = [],  // Today's.
+  pub readonly slides: List<Slide> = [],    // Today's, once the lifts have started.
   pub readonly past_pits: List<Pit> = [],
-  pub readonly past_slides: List<Slide> = [],
+  pub readonly past_slides: List<Slide> = [],  // These include the charges' slides.
+  pub readonly charges_fired: Size = 0,        // All season.
   pub readonly income: Int = 0,
   pub readonly full_income: Int = 0,  // What the runs would have earned with no closures or slides.
   pub readonly strikes: Int = 0,
@@ -47,8 +51,13 @@ pub type Season {
   claim every slope: Slope { snow.is_older_than(@snow[Int(slope)].layers, @day + 1) }
   // There's time for only three pits.
   claim @pits.size <= 3
-  // A pit shows its slope's real snow.
-  claim every dug in @pits { dug.column == @snow[Int(dug.slope)] and dug.day == @day }
+  // There are 15 charges a winter, two a morning and one to a slope.
+  claim @charges_fired <= 15 and @charges.size <= 2
+  claim every slope: Slope { @charges.count(fired => fired.slope == slope) <= 1 }
+  // A pit shows its slope's real snow, unless a charge has since brought that down.
+  claim every dug in @pits {
+    dug.day == @day and (dug.is_gone or dug.column == @snow[Int(dug.slope)])
+  }
   // A slide comes from that same snow, and on a run that was open only if the player left it open.
   claim every slid in @slides {
     slid.column == @snow[Int(slid.slope)] and slid.was_open == @open[Int(slid.slope)]
@@ -56,12 +65,13 @@ pub type Season {
   claim if @phase is :dawn { @slides.is_empty() }
   // The weather is never rewritten.
   claim every method { @seed == old @seed and @winter == old @winter }
-  // Only the night changes the date, the snow or the record of earlier days.
+  // Only the night and a charge change the snow.
+  claim every method except [sleep, fire] { @snow == old @snow and @charges == old @charges }
+  // A charge that has been fired never comes back.
+  claim every method except [fire] { @charges_fired == old @charges_fired }
+  // Only the night changes the date or the record of earlier days.
   claim every method except [sleep] {
-    @day == old @day
-      and @snow == old @snow
-      and @past_slides == old @past_slides
-      and @past_pits == old @past_pits
+    @day == old @day and @past_slides == old @past_slides and @past_pits == old @past_pits
   }
   // Until then, a pit that has been dug still counts.
   claim every method except [sleep] {
@@ -87,6 +97,7 @@ pub fn Season.new(seed: Int) -> Season {
   claim result.seed == seed and result.winter == weather.winter(seed)
   claim result.day == calendar.opening_day and result.phase is :dawn and result.pits.is_empty()
   claim result.income == 0 and result.full_income == 0 and result.strikes == 0
+  claim result.charges_fired == 0 and result.charges.is_empty()
 
   // Each slope starts with what the logged weather left on that slope.
   claim every slope: Slope {
@@ -129,16 +140,16 @@ pub fn Season.log(self) -> [Weather] {
 pub fn Season.pits_left(self) -> Int { pits_per_morning - @pits.size }
 
 pub fn Season.pit_on(self, slope: Slope) -> read Pit? {
-  @pits.first_where(dug => dug.slope == slope)
+  @pits.first_where(dug => dug.stands_on(slope))
 }
 
 // Returns whether the slope now has a pit. Going back to one that's already dug takes no time.
 pub fn Season.dig(edit self, slope: Slope) -> Bool {
   require @phase is :dawn
-  claim result == @pits.any(dug => dug.slope == slope)
+  claim result == @pits.any(dug => dug.slope == slope and not dug.is_gone)
   claim if (old @pits).size < 3 { result }
 
-  if @pits.any(dug => dug.slope == slope) { return true }
+  if @pits.any(dug => dug.stands_on(slope)) { return true }
   if @pits_left() == 0 { return false }
   @pits.push(Pit { slope, day: @day, column: @snow[Int(slope)] })
   true
@@ -147,7 +158,76 @@ pub fn Season.dig(edit self, slope: Slope) -> Bool {
 pub fn Season.tap(edit self, slope: Slope) {
   require @phase is :dawn
 
-  if @pits.find_where(dug => dug.slope == slope) is some(at) { @pits[at].tap() }
+  if @pits.find_where(dug => dug.stands_on(slope)) is some(at) { @pits[at].tap() }
+}
+
+pub fn Season.charges_left(self) -> Int { charges_per_season - @charges_fired }
+
+pub fn Season.charges_left_today(self) -> Int {
+  min(charges_per_morning - @charges.size, @charges_left())
+}
+
+pub fn Season.charge_on(self, slope: Slope) -> read Charge? {
+  @charges.first_where(fired => fired.slope == slope)
+}
+
+// The slide that this morning's charge on the slope brought down.
+pub fn Season.charge_slide_on(self, slope: Slope) -> Slide? { (try @charge_on(slope)).slid }
+
+// This morning's, in the order that they were fired.
+pub fn Season.charge_slides(self) -> List<Slide> { @charges.filter_map(fired => fired.slid) }
+
+pub type Refusal = none_left | none_left_today | already_fired
+
+// Spends a charge on the slope, or returns why it can't.
+pub fn Season.fire(edit self, slope: Slope) -> Refusal? {
+  require @phase is :dawn
+  claim @phase is :dawn and @pits.size == (old @pits).size
+
+  // Only the three limits refuse a charge, and a refusal changes nothing.
+  claim (result is none)
+    == (old @charges_fired < 15
+      and (old @charges).size < 2
+      and not (old @charges).any(fired => fired.slope == slope))
+  claim if result is not none { self == old self }
+
+  // Otherwise it's spent, on the snow that a pit there would show.
+  claim if result is none {
+    @charges_fired == old @charges_fired + 1
+      and @charges == old @charges + [slide.fire(slope, @day, (old @snow)[Int(slope)])]
+  }
+
+  // The slope loses the first layer to pop by tap 6 and all above it, and its pit. Nothing else
+  // moves.
+  spec pop = pit.first_pop((old @snow)[Int(slope)], 6)
+  claim every other: Slope {
+    if result is none and other == slope and pop is some(failure) {
+      @snow[Int(other)].layers == (old @snow)[Int(other)].layers[..failure.layer]
+    } else {
+      @snow[Int(other)] == (old @snow)[Int(other)]
+    }
+  }
+
+  claim every at, dug in old @pits {
+    @pits[at] == Pit {
+      ..dug,
+      is_gone: dug.is_gone or (result is none and dug.slope == slope and pop is not none),
+    }
+  }
+
+  if @charges_left() == 0 { return :none_left }
+  if @charges_left_today() == 0 { return :none_left_today }
+  if @charge_on(slope) is not none { return :already_fired }
+
+  fired = slide.fire(slope, @day, @snow[Int(slope)])
+  if fired.slid is some(slid) {
+    @snow[Int(slope)] = slid.snow_left()
+    @pits = @pits.map(dug => Pit { ..dug, is_gone: dug.is_gone or dug.slope == slope })
+  }
+
+  @charges.push(fired)
+  @charges_fired += 1
+  none
 }
 
 pub fn Season.is_open(self, slope: Slope) -> Bool { @open[Int(slope)] }
@@ -286,7 +366,7 @@ pub fn Season.start_lifts(edit self) {
   // pop on the layer that failed.
   claim every slid in @slides {
     every dug in @pits {
-      if dug.slope == slid.slope and dug.taps >= @worst_jolt(dug.slope) {
+      if dug.slope == slid.slope and not dug.is_gone and dug.taps >= @worst_jolt(dug.slope) {
         dug.seen(slid.failure.layer) == slid.failure and slid.failure.pops
       }
     }
@@ -295,7 +375,9 @@ pub fn Season.start_lifts(edit self) {
   // If a pit has popped at all, a slide there fails on that very break, and so is of that size.
   claim every slid in @slides {
     every dug in @pits {
-      if dug.slope == slid.slope and dug.first_pop() is some(pop) { pop == slid.failure }
+      if dug.slope == slid.slope and not dug.is_gone and dug.first_pop() is some(pop) {
+        pop == slid.failure
+      }
     }
   }
 
@@ -343,7 +425,8 @@ spec fn Season.snow_at_dusk(self, slope: Slope) -> Snowpack {
 pub fn Season.sleep(edit self) {
   require @phase is :evening and not @is_over()
   claim @day == old @day + 1 and @phase is :dawn and @pits.is_empty() and @open == old @open
-  claim @past_slides == old @past_slides + old @slides and @past_pits == old @past_pits + old @pits
+  claim @charges.is_empty() and @past_pits == old @past_pits + old @pits
+  claim @past_slides == old @past_slides + (old self).charge_slides() + old @slides
 
   // Each slope keeps what the day left there, and gets its own share of the log's newest entry.
   claim every slope: Slope {
@@ -368,8 +451,10 @@ pub fn Season.sleep(edit self) {
     packs[Int(slope)].weather(tomorrow, @winter[tomorrow].on(slope))
   }
 
-  @past_pits.append(replace(edit @pits, []))
+  @past_slides.append(@charge_slides())
   @past_slides.append(replace(edit @slides, []))
+  @past_pits.append(replace(edit @pits, []))
+  @charges.clear()
   (@day, @phase, @snow) = (tomorrow, :dawn, packs)
 }
 

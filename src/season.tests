@@ -162,3 +162,54 @@ test "the verdict goes by the share of the full income, unless the career is ove
   expect Season { ..with_trap(30), income: 1000, full_income: 1000, strikes: 5 }.verdict()
     == :dismissed
 }
+
+test "a charge takes the slab off an open run, for no strike, no money and no pit" {
+  var season = with_trap(30)
+  expect season.fire(:icebox) is none and season.charge_slide_on(:icebox) is not none
+  expect season.pits_left() == 3 and season.charges_left() == 14 and season.income == 0
+  season.start_lifts()
+  expect season.slides.is_empty() and season.strikes == 0 and season.income == 20_000
+  season.sleep()
+  expect season.charges.is_empty() and season.past_slides.map(slid => slid.is_from_charge) == [true]
+  expect season.dig(:icebox) and season.pits[0].column.depth() == 30
+}
+
+test "a charge's slide takes the pit, which still counts, and a new one shows what's left" {
+  var season = with_trap(30)
+  expect season.dig(:icebox) and season.dig(:solarium)
+  expect season.fire(:icebox) is none and season.fire(:solarium) is none
+  expect season.pit_on(:icebox) is none and season.pit_on(:solarium) is not none
+  expect season.pits_left() == 1 and season.dig(:icebox) and season.pits_left() == 0
+  season.tap(:icebox)
+  expect season.pits.map(dug => (dug.column.depth(), dug.taps)) == [(65, 0), (80, 0), (30, 1)]
+}
+
+test "charges run out for a slope, for the morning and for the season" {
+  var season = Season.new(12)
+  season.set_all(false)
+  for _ in 0..7 {
+    expect season.charges_left_today() == 2
+    expect season.fire(:icebox) is none and season.fire(:icebox) == :already_fired
+    expect season.fire(:solarium) is none and season.fire(:owl_woods) == :none_left_today
+    season.start_lifts()
+    season.sleep()
+  }
+
+  expect calendar.date(season.day) == "Dec 21" and season.charges_left_today() == 1
+  expect season.fire(:icebox) is none and season.fire(:solarium) == :none_left
+  season.start_lifts()
+  season.sleep()
+  expect season.fire(:icebox) == :none_left and season.charges_left() == 0
+}
+
+test "the day's jolt falls on the snow that a charge left, with the same luck" (seed: Int) {
+  var season = Season { ..with_trap(30), seed }
+  base = [(snow.Grain.sugar, 5, 3), (snow.Grain.settled, 30, 13)]
+  season.snow[Int(Slope.icebox)] = column_of(base)
+  var charged = copy season
+  charged.snow[Int(Slope.icebox)] = column_of(base + [(:crust, 1, 2), (:wind_slab, 30, 13)])
+  expect charged.fire(:icebox) is none
+  season.start_lifts()
+  charged.start_lifts()
+  expect charged.slides == season.slides and charged.strikes == season.strikes
+}

@@ -8,6 +8,9 @@ import ./snow { Layer, Snowpack }
 // No day is harder on a slope than the last tap from the elbow.
 pub const worst_jolt = 8
 
+// A charge gives every slope the same jolt, with no luck.
+pub const charge_jolt = 6
+
 // What nobody can know at dawn, such as where a skier will fall.
 pub const worst_luck = 5
 pub type Luck = Int where 0 <= it <= worst_luck
@@ -52,11 +55,12 @@ pub fn severity_of(depth: Int) -> Severity {
   if depth >= Severity.large.least_depth { :large } else { :small }
 }
 
-// `column` is the slope's snow at dawn, before it slid.
+// `column` is the slope's snow just before it slid. No run has opened yet when a charge is fired.
 pub type Slide {
   pub readonly slope: Slope,
   pub readonly day: Day,
   pub readonly was_open: Bool,
+  pub readonly is_from_charge: Bool = false,
   pub readonly column: Snowpack,
   pub readonly failure: Break,
 }
@@ -78,10 +82,31 @@ pub fn release(slope: Slope, day: Day, column: Snowpack, traffic: Traffic, luck:
       and slide.day == day
       and slide.column == column
       and slide.was_open == (traffic is not :closed)
+      and not slide.is_from_charge
   }
 
   failure = try pit.first_pop(column, jolt(slope, traffic, luck))
   Slide { slope, day, was_open: traffic is not :closed, column, failure }
+}
+
+// A charge that has been fired, and the slide that it brought down, if any.
+pub data Charge { slope: Slope, slid: Slide? }
+
+pub fn fire(slope: Slope, day: Day, column: Snowpack) -> Charge {
+  claim result.slope == slope and result.slid?.failure == pit.first_pop(column, 6)
+  claim if result.slid is some(slide) {
+    slide.slope == slope
+      and slide.day == day
+      and slide.column == column
+      and slide.is_from_charge
+      and not slide.was_open
+  }
+
+  failure = pit.first_pop(column, charge_jolt) else return Charge { slope, slid: none }
+  Charge {
+    slope,
+    slid: Slide { slope, day, was_open: false, is_from_charge: true, column, failure },
+  }
 }
 
 // Closing a run never causes a slide.

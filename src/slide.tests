@@ -36,3 +36,17 @@ test "a deeper slab is a bigger slide" {
 
   expect sizes == [:small, :large, :large, :huge]
 }
+
+test "a charge is six taps on any slope, and needs a slab" {
+  slope = each(Slope.all)
+  slid = [1, 6, 7].map(tap => fire(slope, 0, sugar_under(30, tap)).slid is not none)
+  expect slid == [true, true, false] and fire(slope, 0, sugar_under(19, 1)).slid is none
+  expect fire(slope, 0, Snowpack {}).slid is none
+}
+
+test "a charge takes the first layer to pop, or the deeper of two" {
+  (lower, upper, failed) = each((5, 4, 2), (4, 5, 0), (4, 4, 0))
+  column =
+    column_of([(:sugar, 5, lower), (:settled, 30, 13), (:crust, 1, upper), (:wind_slab, 30, 13)])
+  expect fire(:icebox, 0, column).slid?.failure.layer == failed
+}
