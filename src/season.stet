@@ -21,6 +21,9 @@ pub table strikes_for(severity: Severity) -> Int {
   :huge  => 5
 }
 
+// A charge's slide of this many cm buries its run in debris for the day.
+pub const debris_depth = 60
+
 // This many cm of new snow bring a crowd on any day of the week.
 const powder_day = 20
 
@@ -33,10 +36,10 @@ pub type Season {
   winter: List<Weather>,
   snow: [Snowpack; slope_count],
   pub readonly phase: Phase = :dawn,
-  pub readonly open: [Bool; slope_count] = [true; slope_count],
-  pub readonly pits: List<Pit> = [],        // Today's.
+  pub readonly open: [Bool; slope_count] = [true; slope_count],  // As the player set them.
+  pub readonly pits: List<Pit> = [],  // Today's.
   pub readonly charges: List<Charge> = [],  // Today's.
-  pub readonly slides: List<Slide> = [],    // Today's, once the lifts have started.
+  pub readonly slides: List<Slide> = [],  // Today's, once the lifts have started.
   pub readonly past_pits: List<Pit> = [],
   pub readonly past_slides: List<Slide> = [],  // These include the charges' slides.
   pub readonly charges_fired: Size = 0,        // All season.
@@ -58,9 +61,10 @@ pub type Season {
   claim every dug in @pits {
     dug.day == @day and (dug.is_gone or dug.column == @snow[Int(dug.slope)])
   }
-  // A slide comes from that same snow, and on a run that was open only if the player left it open.
+  // A slide comes from that same snow, and on a run that was open only if the player left it open
+  // and no debris closed it.
   claim every slid in @slides {
-    slid.column == @snow[Int(slid.slope)] and slid.was_open == @open[Int(slid.slope)]
+    slid.column == @snow[Int(slid.slope)] and slid.was_open == @is_open(slid.slope)
   }
   claim if @phase is :dawn { @slides.is_empty() }
   // The weather is never rewritten.
@@ -77,7 +81,7 @@ pub type Season {
   claim every method except [sleep] {
     @pits.size >= (old @pits).size and every at, dug in old @pits { @pits[at].slope == dug.slope }
   }
-  // Nothing but the player's decision opens or closes a run.
+  // Nothing but the player's decision changes how a run is set.
   claim every method except [set_open] { @open == old @open }
   // Only running the lifts changes the score.
   claim every method except [start_lifts] {
@@ -230,7 +234,21 @@ pub fn Season.fire(edit self, slope: Slope) -> Refusal? {
   none
 }
 
-pub fn Season.is_open(self, slope: Slope) -> Bool { @open[Int(slope)] }
+pub fn Season.has_debris(self, slope: Slope) -> Bool {
+  @charges.any(
+    fired => fired.slope == slope and fired.slid is some(slid) and slid.depth() >= debris_depth
+  )
+}
+
+pub fn Season.is_open(self, slope: Slope) -> Bool {
+  // A run is as it was set, unless a charge has brought 60 cm down on it today.
+  claim result
+    == (@open[Int(slope)] and every fired in @charges {
+      if fired.slope == slope and fired.slid is some(slid) { slab_depth(slid) < 60 }
+    })
+
+  @open[Int(slope)] and not @has_debris(slope)
+}
 
 // A run stays as it's set from one morning to the next.
 pub fn Season.set_open(edit self, slope: Slope, is_open: Bool) {
@@ -287,9 +305,9 @@ fn Season.release(self, slope: Slope, is_open: Bool) -> Slide? {
 }
 
 fn Season.todays_slides(self) -> List<Slide> {
-  claim every slid in result { slid == @release(slid.slope, @open[Int(slid.slope)]) }
+  claim every slid in result { slid == @release(slid.slope, @is_open(slid.slope)) }
   claim every slope: Slope {
-    result.first_where(slid => slid.slope == slope) == @release(slope, @open[Int(slope)])
+    result.first_where(slid => slid.slope == slope) == @release(slope, @is_open(slope))
   }
 
   claim every slope: Slope { result.count(slid => slid.slope == slope) <= 1 }
@@ -299,7 +317,7 @@ fn Season.todays_slides(self) -> List<Slide> {
     invariant every slid in slides { Int(slid.slope) < done }
     invariant every other: Slope {
       if Int(other) < done {
-        slides.first_where(slid => slid.slope == other) == @release(other, @open[Int(other)])
+        slides.first_where(slid => slid.slope == other) == @release(other, @is_open(other))
       }
     }
 
@@ -310,17 +328,17 @@ fn Season.todays_slides(self) -> List<Slide> {
 }
 
 spec fn Season.earned_by(self, slope: Slope) -> Int {
-  if @open[Int(slope)] and not @slides.any(slid => slid.slope == slope) {
-    @takings(slope)
-  } else {
-    0
-  }
+  if @is_open(slope) and not @slides.any(slid => slid.slope == slope) { @takings(slope) } else { 0 }
+}
+
+spec fn slab_depth(slid: Slide) -> Int {
+  slid.column.layers[slid.failure.layer + 1..].sum(layer => layer.depth)
 }
 
 // The handbook's scoring, written out apart from `strikes_for` and `Severity` so that it checks
 // them.
 spec fn strikes_owed(slid: Slide) -> Int {
-  depth = slid.column.layers[slid.failure.layer + 1..].sum(layer => layer.depth)
+  depth = slab_depth(slid)
   if not slid.was_open { 0 } else if depth >= 120 { 5 } else if depth >= 60 { 2 } else { 1 }
 }
 
@@ -343,7 +361,7 @@ pub fn Season.start_lifts(edit self) {
 
   // Each slope has the slide that its snow and the day's jolt give it, and no other.
   claim every slope: Slope {
-    @slide_on(slope) == (old self).release(slope, @open[Int(slope)])
+    @slide_on(slope) == (old self).release(slope, @is_open(slope))
   }
 
   // No slide is reported or paid for twice.
@@ -357,7 +375,7 @@ pub fn Season.start_lifts(edit self) {
   claim @strikes == old @strikes + @slides.sum(slid => strikes_owed(slid))
 
   // Strikes come from slides on open runs, and from nothing else.
-  claim (@strikes > old @strikes) == @slides.any(slid => @open[Int(slid.slope)])
+  claim (@strikes > old @strikes) == @slides.any(slid => @is_open(slid.slope))
 
   // Closing everything earns nothing.
   claim if every slope: Slope { not @open[Int(slope)] } { @income == old @income }

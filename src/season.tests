@@ -213,3 +213,38 @@ test "the day's jolt falls on the snow that a charge left, with the same luck" (
   charged.start_lifts()
   expect charged.slides == season.slides and charged.strikes == season.strikes
 }
+
+test "a charge's slide closes the run for the day from 60 cm, however it's set" {
+  (depth, is_open) = each((59, true), (60, false), (120, false))
+  var season = with_trap(depth)
+  expect season.fire(:icebox) is none
+  season.set_open(:icebox, true)
+  season.start_lifts()
+  expect season.is_open(:icebox) == is_open and season.strikes == 0
+  expect (season.income, season.forgone_today(), season.closures)
+    == if is_open { (20_000, 0, 0) } else { (18_000, 2000, 1) }
+}
+
+test "once the debris is cleared, a run is as it was last set" {
+  (before, after) = (each(true, false), each(true, false))
+  var season = with_trap(60)
+  season.set_open(:icebox, before)
+  expect season.fire(:icebox) is none
+  season.set_open(:icebox, after)
+  season.start_lifts()
+  season.sleep()
+  expect season.is_open(:icebox) == after
+}
+
+test "a run under debris gets a closed run's jolt, and its slide is no strike" (seed: Int) {
+  var season = Season { ..with_trap(30), seed }
+  season.snow[Int(Slope.icebox)] =
+    column_of([(:sugar, 5, 2), (:settled, 30, 13), (:crust, 1, 1), (:wind_slab, 60, 13)])
+  expect season.fire(:icebox) is none
+  var closed = copy season
+  closed.set_open(:icebox, false)
+  season.start_lifts()
+  closed.start_lifts()
+  expect season.slides == closed.slides and season.strikes == 0
+  expect season.slides.is_empty() == (season.luck(:icebox) < 2)
+}
