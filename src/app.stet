@@ -3,12 +3,15 @@ import ./calendar { Day }
 import ./mountain { Slope, slope_count }
 import ./pit { Pit }
 import ./playback { Tick }
-import ./season { Season }
+import ./season { Refusal, Season }
+import ./slide { Slide }
 import ./snow { Layer }
 
 pub type Screen =
   | map
   | pit(cursor: Size)  // The selected slope's pit, and the layer that's pointed at.
+  | blast(Tick)        // The slide that a charge has just brought down,
+  | blast_report       // and its report.
   | day(Tick)          // It stops at the last tick, until the player moves on.
   | report(Size)       // One of today's slides.
   | ending
@@ -21,11 +24,11 @@ pub type App {
   pub readonly selected: Slope = :raven_chute,
   pub readonly screen: Screen = :map,
   pub overlay: Overlay? = none,
-  pub readonly notice: Text = "",  // Why the last key did nothing.
+  pub readonly notice: Text = "",  // Why the last key seemed to do nothing.
   log_scroll: Size = 0,            // How many days back the weather log starts.
 }
   // Decisions are offered only at dawn.
-  claim (@screen is :map | :pit(_)) == (@season.phase is :dawn)
+  claim (@screen is :map | :pit(_) | :blast(_) | :blast_report) == (@season.phase is :dawn)
   claim if @screen is :report(at) { at < @season.slides.size }
   claim if @screen is :ending { @season.is_over() }
   // No report is skipped. They come one at a time, and the next dawn or the verdict waits for the
@@ -38,11 +41,23 @@ pub type App {
         and (old @season).phase is :evening
     }
   }
+  // Nor is a charge's. Its slide goes on the screen at once, and only its report can follow that.
+  claim every pub method {
+    if old @screen is :blast(_) {
+      @screen is :blast(_) | :blast_report and @season == old @season
+    }
+  }
+  claim every pub method {
+    if @season.charges.size > (old @season).charges.size
+        and @season.charges.last()?.slid is not none {
+      @screen is :blast(_)
+    }
+  }
 
 // How many of today's slides have had their report on the screen.
 spec fn reports_reached(screen: Screen, now: Season) -> Int {
   match screen {
-    :map | :pit(_) | :day(_) => 0
+    :map | :pit(_) | :blast(_) | :blast_report | :day(_) => 0
     :report(at) => at + 1
     :ending => now.slides.size
   }
@@ -50,8 +65,11 @@ spec fn reports_reached(screen: Screen, now: Season) -> Int {
 
 pub fn App.new(seed: Int) -> App { App { season: Season.new(seed) } }
 
+// Whether it's dawn, with no charge's slide to be seen first.
+pub fn App.is_deciding(self) -> Bool { @screen is :map | :pit(_) }
+
 pub fn App.select(edit self, slope: Slope) {
-  require @season.phase is :dawn
+  require @is_deciding()
 
   (@selected, @screen) = (slope, :map)
 }
@@ -70,13 +88,21 @@ pub fn App.scroll_log(edit self, days: Int) {
 // The day at the top of the weather log.
 pub fn App.log_top(self) -> Day { @season.day - @log_scroll }
 
-pub fn App.set_open(edit self, is_open: Bool) { @season.set_open(@selected, is_open) }
+pub fn App.set_open(edit self, is_open: Bool) {
+  require @is_deciding()
+
+  @season.set_open(@selected, is_open)
+}
 
 pub fn App.set_all_open(edit self, is_open: Bool) {
+  require @is_deciding()
+
   for slope in Slope.all { @season.set_open(slope, is_open) }
 }
 
 pub fn App.dig(edit self) {
+  require @is_deciding()
+
   if @season.dig(@selected) {
     @screen = :pit(max(@pit().column.layers.size - 1, 0))
   } else {
@@ -90,6 +116,8 @@ pub fn App.pit(self) -> read Pit {
 
 // A new break draws the cursor to it, unless that would take it away from a pop.
 pub fn App.tap(edit self) {
+  require @is_deciding()
+
   if @pit().is_finished() { return }
   @season.tap(@selected)
   news = @pit().first_pop() else @pit().breaks().max_by(found => found.tap)
@@ -115,15 +143,44 @@ pub fn App.layer_in_focus(self) -> (Layer, Slope)? {
   (try @pit().column.layers.get(cursor), @selected)
 }
 
+table why_not(refusal: Refusal) -> Str {
+  :none_left       => "You've fired all of this winter's charges."
+  :none_left_today => "There's no time for another charge. The lifts are about to start."
+  :already_fired   => "You've already fired on this slope this morning."
+}
+
+pub fn App.fire(edit self) {
+  require @is_deciding()
+
+  if @season.fire(@selected) is some(refusal) {
+    @notice = why_not(refusal)
+  } else if @season.charges.last()?.slid is none {
+    @notice = "Nothing moved on {@selected.title}. That's no all-clear."
+  } else {
+    @screen = :blast(0)
+  }
+}
+
+pub fn App.blast(self) -> Slide {
+  @season.charges.last()?.slid else panic("a charge's slide is shown only after it's fired")
+}
+
 pub fn App.start_lifts(edit self) {
+  require @is_deciding()
+
   @season.start_lifts()
   (@screen, @log_scroll) = (:day(0), 0)
 }
 
 pub fn App.is_playing(self) -> Bool { @screen is :day(tick) and tick < playback.last_tick }
 
+pub fn App.is_animated(self) -> Bool { @is_playing() or @screen is :blast(_) }
+
 pub fn App.tick(edit self) {
   if @screen is :day(tick) and tick < playback.last_tick { @screen = :day(tick + 1) }
+  if @screen is :blast(tick) {
+    @screen = if tick < playback.last_blast_tick { :blast(tick + 1) } else { :blast_report }
+  }
 }
 
 // How much of the day has been seen. It's none at dawn.
@@ -132,7 +189,8 @@ pub fn App.time(self) -> Tick? {
   if @season.phase is :evening { playback.last_tick } else { none }
 }
 
-// Skips to the evening, or goes on from there through the slides' reports to the next dawn.
+// Skips to the evening, or goes on from there through the slides' reports to the next dawn. A
+// charge's slide goes on to its report, and from there to the same dawn.
 pub fn App.carry_on(edit self) {
   spec reached = reports_reached(old @screen, old @season)
   claim if (old @season).phase is :evening and not (old self).is_playing() {
@@ -145,8 +203,12 @@ pub fn App.carry_on(edit self) {
     }
   }
 
+  claim if old @screen is :blast_report { @screen is :map and @season == old @season }
+
   match @screen {
     :map | :pit(_) | :ending => {}
+    :blast(_) => @screen = :blast_report
+    :blast_report => @screen = :map
     :day(tick) if tick < playback.last_tick => @screen = :day(playback.last_tick)
     :day(_) => @report_from(0)
     :report(at) => @report_from(at + 1)

@@ -38,7 +38,7 @@ fn on_screen(edit state: App) {
   match state.screen {
     :map => on_map(edit state)
     :pit(_) => in_pit(edit state)
-    :day(_) | :report(_) => in_day(edit state)
+    :blast(_) | :blast_report | :day(_) | :report(_) => watching(edit state)
     :ending => at_ending(edit state)
   }
 
@@ -51,11 +51,13 @@ fn on_map(edit state: App) {
   open_or_close(edit state)
   scroll_log(edit state)
   if typed('d') { state.dig() }
+  if typed('b') { state.fire() }
   if typed('s') { state.start_lifts() }
 }
 
 fn in_pit(edit state: App) {
   if typed('t') or typed(' ') { state.tap() }
+  if typed('b') { state.fire() }
   if ui.is_pressed(:up) { state.move_cursor(1) }
   if ui.is_pressed(:down) { state.move_cursor(-1) }
   if ui.is_pressed(:enter) or ui.is_pressed(:escape) { state.leave_pit() }
@@ -63,8 +65,8 @@ fn in_pit(edit state: App) {
   choose_slope(edit state)
 }
 
-fn in_day(edit state: App) {
-  if state.is_playing() and ui.every("day", playback.tick_time) { state.tick() }
+fn watching(edit state: App) {
+  if state.is_animated() and ui.every("day", playback.tick_time) { state.tick() }
   if ui.is_pressed(:enter) { state.carry_on() }
 }
 
@@ -105,17 +107,25 @@ pub fn hints(state: App) -> List<(Str, Str)> {
     :map => [
       ("1-9", "slope"),
       ("d", "dig"),
+      ("b", "charge"),
       ("o", "open"),
       ("c", "close"),
-      ("s", "start lifts"),
+      ("s", "start"),
       ("↑↓", "log"),
       ("?", "help"),
       ("q", "quit"),
     ]
-    :pit(_) => [("t", "tap"), ("↑↓", "layer"), ("o", "open"), ("c", "close"), ("Enter", "map")]
+    :pit(_) => [
+      ("t", "tap"),
+      ("↑↓", "layer"),
+      ("b", "charge"),
+      ("o", "open"),
+      ("c", "close"),
+      ("Enter", "map"),
+    ]
     :ending => [("n", "next winter"), ("r", "replay this one"), ("q", "quit")]
-    :day(_) | :report(_) => [
-      ("Enter", if state.is_playing() { "skip" } else { "carry on" }),
+    :blast(_) | :blast_report | :day(_) | :report(_) => [
+      ("Enter", if state.is_animated() { "skip" } else { "carry on" }),
       ("q", "quit"),
     ]
   }

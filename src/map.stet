@@ -176,3 +176,11 @@ fn draw_day(edit frame: Frame, now: Season, tick: Tick) {
     }
   }
 }
+
+// Draws the map at dawn, with the slide that a charge has just set off.
+pub fn draw_blast(edit frame: Frame, now: Season, slid: Slide, tick: Tick) {
+  draw_ground(edit frame, 0.0)
+  for slope in Slope.all { draw_trail(edit frame, slope, now.is_open(slope)) }
+  draw_slide(edit frame, slid, playback.progress_after(tick))
+  for slope in Slope.all { draw_sign(edit frame, now, slope, slid.slope, none) }
+}

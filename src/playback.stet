@@ -18,12 +18,18 @@ pub fn clock(tick: Tick) -> Text { "{9 + tick / ticks_per_hour}:{tick % ticks_pe
 // Spreads slides over the middle of the day, with time for each to finish.
 fn start_of(slid: Slide) -> Tick { 6 + (slid.day * 7 + Int(slid.slope) * 11) % 26 }
 
+// How far a slide has run this many ticks after it starts, from 0 to 1.
+pub fn progress_after(ticks: Int) -> F64 { F64(min(ticks + 1, slide_ticks)) / F64(slide_ticks) }
+
 // Returns how far the slope's slide has run, from 0 to 1, or none if it hasn't slid.
 pub fn slide_progress(now: Season, slope: Slope, tick: Tick) -> F64? {
   slid = try now.slide_on(slope)
   if tick < start_of(slid) { return none }
-  F64(min(tick - start_of(slid) + 1, slide_ticks)) / F64(slide_ticks)
+  progress_after(tick - start_of(slid))
 }
+
+// A charge's slide starts at once, and then lies still for a moment before its report.
+pub const last_blast_tick = 20
 
 pub fn latest_slide(now: Season, tick: Tick) -> Slide? {
   now.slides.filter(slid => start_of(slid) <= tick).max_by(slid => start_of(slid))

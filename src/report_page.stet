@@ -118,6 +118,16 @@ fn pit_story(clue: PitClue, slid: Slide) -> Paragraph {
 // The line under the report.
 pub fn outcome(slid: Slide) -> List<Run> {
   size = slid.severity()
+  if slid.is_from_charge {
+    after = if slid.leaves_debris() {
+      "Its debris closes the run for today."
+    } else {
+      "It leaves no debris on the run."
+    }
+
+    return [strong("Your charge brought down a {size.title} slide. {after}", paint.green)]
+  }
+
   if not slid.was_open {
     return [strong("A {size.title} slide, and nobody under it. Good call.", paint.green)]
   }

@@ -21,9 +21,6 @@ pub table strikes_for(severity: Severity) -> Int {
   :huge  => 5
 }
 
-// A charge's slide of this many cm buries its run in debris for the day.
-pub const debris_depth = 60
-
 // This many cm of new snow bring a crowd on any day of the week.
 const powder_day = 20
 
@@ -235,9 +232,7 @@ pub fn Season.fire(edit self, slope: Slope) -> Refusal? {
 }
 
 pub fn Season.has_debris(self, slope: Slope) -> Bool {
-  @charges.any(
-    fired => fired.slope == slope and fired.slid is some(slid) and slid.depth() >= debris_depth
-  )
+  @charges.any(fired => fired.slope == slope and fired.slid is some(slid) and slid.leaves_debris())
 }
 
 pub fn Season.is_open(self, slope: Slope) -> Bool {

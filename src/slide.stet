@@ -11,6 +11,9 @@ pub const worst_jolt = 8
 // A charge gives every slope the same jolt, with no luck.
 pub const charge_jolt = 6
 
+// A charge's slide of this many cm buries its run in debris for the day.
+pub const debris_depth = 60
+
 // What nobody can know at dawn, such as where a skier will fall.
 pub const worst_luck = 5
 pub type Luck = Int where 0 <= it <= worst_luck
@@ -127,6 +130,8 @@ pub fn Slide.layer(self) -> Layer { @column.layers[@failure.layer] }
 pub fn Slide.depth(self) -> Int { @column.depth_above(@failure.layer) }
 
 pub fn Slide.severity(self) -> Severity { severity_of(@depth()) }
+
+pub fn Slide.leaves_debris(self) -> Bool { @is_from_charge and @depth() >= debris_depth }
 
 // The slide takes the failed layer with it, and everything above.
 pub fn Slide.snow_left(self) -> Snowpack { Snowpack { layers: @column.layers[..@failure.layer] } }

@@ -53,6 +53,8 @@ pub fn news(state: App) -> List<Run> {
   match state.screen {
     :map => slope_facts(state.season, state.selected)
     :pit(_) => pit_page.reading(state.season, state.pit())
+    :blast(_) => [strong("The charge goes off, and {state.blast().slope.title} lets go!")]
+    :blast_report => report_page.outcome(state.blast())
     :day(tick) => if state.is_playing() { radio(state.season, tick) } else { evening(state.season) }
     :report(at) => report_page.outcome(state.season.slides[at])
     :ending => []
@@ -96,10 +98,11 @@ fn radio(now: Season, tick: Tick) -> List<Run> {
 }
 
 fn evening(now: Season) -> List<Run> {
+  more = if now.charge_slides().is_empty() { "" } else { "more " }
   slides = if now.slides.is_empty() {
-    "No slides"
+    "No {more}slides"
   } else {
-    now.slides.size.with_noun("slide", "slides")
+    now.slides.size.with_noun("{more}slide", "{more}slides")
   }
 
   [

@@ -39,6 +39,10 @@ fn draw_body(edit body: Frame, state: App) {
       state,
       (edit left) => map.draw(edit left, now, state.selected, state.time()),
     )
+    :blast(tick) => beside_log(edit body, state, (edit left) => {
+      map.draw_blast(edit left, now, state.blast(), tick)
+    })
+    :blast_report => report_page.draw(edit body, now, state.blast())
     :pit(cursor) => beside_log(edit body, state, (edit left) => {
       pit_page.draw(edit left, state.pit(), cursor, map.status(now, state.selected))
     })

@@ -394,17 +394,109 @@ test "no keys break the game, on a screen of any size" (
     _ = game.wait(Int(choice % 2))
     if game.session.has_quit() { break }
 
-    // Decisions are offered only at dawn.
-    expect (game.state.screen is :map | :pit(_)) == (game.state.season.phase is :dawn)
+    // Decisions and charges are offered only at dawn.
+    expect (game.state.screen is :map | :pit(_) | :blast(_) | :blast_report)
+      == (game.state.season.phase is :dawn)
   }
 }
 
 test "every screen can be drawn in a tiny terminal and in a huge one" {
   var game = Game.new(12, each((0, 0), (1, 1), (20, 4), (29, 5), (40, 12), (300, 90)))
-  for typed in ["?", "\r", "2d", "tttt", down, "\rs", "\r", "\r", "q", "n"] {
+  for typed in ["?", "\r", "6b", "\r", "\r", "2d", "tttt", down, "\rs", "\r", "\r", "q", "n"] {
     _ = game.press(typed)
   }
 
   _ = game.play_out()
   expect game.state.season.is_career_over()
+}
+
+test "a charge's slide plays on the map, and then come its report and the same dawn" {
+  var game = Game.new(12)
+  screen = game.press("C2ob")
+  expect screen.contains("Icebox lets go!")
+    and screen.contains("░")
+    and screen.contains("Enter skip")
+  expect game.wait(playback.last_blast_tick).contains("Icebox lets go!")
+
+  report = game.wait(1)
+  expect report.contains("The sugar grown by frost on Dec 5-10.") and report.contains("56 cm")
+  expect report.contains("Your charge brought down a small slide. It leaves no debris on the run.")
+  expect game.wait(50) == report
+
+  dawn = game.press("\r")
+  expect dawn.contains("Mon Dec 14  1/63  pits left 3") and dawn.contains("strikes -----")
+  expect game.state.season.charges_left() == 14
+  expect game.press("s\r")
+    .contains("No more slides today. The runs took $2,000, and closures cost $18,000.")
+}
+
+test "Enter skips a charge's slide but not its report, and no other key gets past either" {
+  var game = Game.new(12)
+  expect game.press("2b" + "6bdtCs").contains("Icebox lets go!")
+  expect game.press("?").contains("MORNING SKI PATROL")
+    and game.wait(50).contains("MORNING SKI PATROL")
+  expect game.press("\r").contains("Icebox lets go!")
+  expect game.press("\r" + "6bdtCs").contains("Icebox at dawn")
+  screen = game.press("\r")
+  expect screen.contains("▶2 Icebox")
+    and screen.contains("pits left 3")
+    and not screen.contains("CLOSED")
+}
+
+test "a charge that moves nothing is spent, and leaves the pit as it was" {
+  var game = Game.new(8)
+  pit = game.press("8dttttttt")
+  expect pit.contains("POP 7") and pit.contains("A small slide is a long shot.")
+  screen = game.press("b")
+  expect screen.contains("Nothing moved on Gale Ridge. That's no all-clear.")
+    and screen.contains("Pit on Gale Ridge")
+  expect game.state.season.charges_left() == 14 and game.press("\r").contains("open   POP 7")
+  again = game.press("d")
+  expect again.contains("A small slide is a long shot.") and again.contains("pits left 2")
+}
+
+test "a charge is refused with the reason, and a replayed winter has all 15 again" {
+  var game = Game.new(12)
+  expect game.press("7b").contains("Nothing moved on Last Light.")
+  expect game.press("b").contains("You've already fired on this slope this morning.")
+  report = game.press("6b\r")
+  expect report.contains("POP 6") and report.contains("45 cm")
+  expect game.press("\r9b").contains("no time for another charge")
+  expect game.state.season.charges_left() == 13
+
+  for date in 15..=20 {
+    game.wait_until("Dec {date}")
+    _ = game.press("1b\r\r2b\r\r")
+  }
+
+  game.wait_until("Dec 21")
+  expect game.state.season.charges_left() == 1
+  expect game.press("1b\r\r2b").contains("You've fired all of this winter's charges.")
+  game.wait_until("Dec 22")
+  expect game.press("b").contains("You've fired all of this winter's charges.")
+
+  _ = game.play_out()
+  _ = game.press("r")
+  expect game.state.season.charges_left() == 15
+}
+
+test "b does nothing in the handbook, the day, the evening, a report or the verdict" {
+  var game = Game.new(12)
+  for (typed, shows) in [
+    ("2?", "MORNING SKI"),
+    ("\rs", "9:00"),
+    ("\r", "16:00"),
+    ("\r", "The clues"),
+  ] {
+    screen = game.press(typed)
+    expect screen.contains(shows) and game.press("b") == screen
+  }
+
+  verdict = game.play_out()
+  expect game.press("b") == verdict and game.state.season.charges_fired == 0
+}
+
+test "the key hints name the charge, and all of them fit" {
+  expect screen_after("").contains("b charge") and screen_after("").contains("q quit")
+  expect screen_after("d").contains("b charge") and screen_after("d").contains("Enter map")
 }
