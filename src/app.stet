@@ -92,12 +92,23 @@ pub fn App.set_open(edit self, is_open: Bool) {
   require @is_deciding()
 
   @season.set_open(@selected, is_open)
+  @mention_debris([@selected])
 }
 
 pub fn App.set_all_open(edit self, is_open: Bool) {
   require @is_deciding()
 
   for slope in Slope.all { @season.set_open(slope, is_open) }
+  @mention_debris(Slope.all)
+}
+
+// The sign of a run under debris doesn't show how it has just been set.
+fn App.mention_debris(edit self, slopes: [Slope]) {
+  buried = slopes.filter(slope => @season.has_debris(slope))
+  first = buried.first() else return
+  names = buried.map(slope => slope.title).join(" and ")
+  setting = if @season.open[Int(first)] { "open" } else { "closed" }
+  @notice = "Debris closes {names} today. Next dawn: {setting}."
 }
 
 pub fn App.dig(edit self) {

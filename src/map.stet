@@ -144,14 +144,34 @@ fn draw_sign(edit frame: Frame, now: Season, slope: Slope, selected: Slope, time
   frame.put(left, row + 1, " ".repeat(sign_width), paint.ink(paint.white))
   frame.put_row(left + 1, row + 1, [status(now, slope)])
   if now.pit_on(slope) is some(dug) { frame.put_row(left + 8, row + 1, [pit_tag(dug)]) }
+
+  // A charge adds a line under the sign, or over it at the foot of the map.
+  if now.charge_on(slope) is some(fired) {
+    words = if fired.slid is none { "fired: no slide" } else { " fired: slid" }
+    line = if row + 2 < frame.rows { row + 2 } else { row - 1 }
+    frame.put(left, line, words.pad_end(sign_width), paint.ink(paint.gold))
+  }
 }
 
 pub fn status(now: Season, slope: Slope) -> Run {
+  if now.has_debris(slope) { return paint.strong("DEBRIS", paint.red) }
   if now.is_open(slope) {
     paint.run("open", paint.green)
   } else {
     paint.strong("CLOSED", paint.red)
   }
+}
+
+pub fn charges_left(now: Season) -> Text {
+  "{now.charges_left_today()} today, {now.charges_left()} total"
+}
+
+const stock_width = 17
+
+fn draw_stock(edit frame: Frame, now: Season) {
+  left = frame.columns - stock_width
+  frame.put(left, frame.rows - 2, "charges left".pad_end(stock_width), paint.ink(paint.gray))
+  frame.put(left, frame.rows - 1, charges_left(now).pad_end(stock_width), paint.ink(paint.white))
 }
 
 // `time` is how much of the day has been seen, or none at dawn.
@@ -161,8 +181,9 @@ pub fn draw(edit frame: Frame, now: Season, selected: Slope, time: Tick?) {
   // The light moves only on the hour, since each move repaints every cell of the map.
   hour = (time else 0) / playback.ticks_per_hour
   draw_ground(edit frame, F64(hour * playback.ticks_per_hour) / F64(playback.last_tick))
+  for slid in now.charge_slides() { draw_slide(edit frame, slid, 1.0) }
   for slope in Slope.all { draw_trail(edit frame, slope, now.is_open(slope)) }
-  if time is some(tick) { draw_day(edit frame, now, tick) }
+  if time is some(tick) { draw_day(edit frame, now, tick) } else { draw_stock(edit frame, now) }
   for slope in Slope.all { draw_sign(edit frame, now, slope, selected, time) }
 }
 
@@ -180,7 +201,12 @@ fn draw_day(edit frame: Frame, now: Season, tick: Tick) {
 // Draws the map at dawn, with the slide that a charge has just set off.
 pub fn draw_blast(edit frame: Frame, now: Season, slid: Slide, tick: Tick) {
   draw_ground(edit frame, 0.0)
+  for earlier in now.charge_slides() {
+    if earlier.slope != slid.slope { draw_slide(edit frame, earlier, 1.0) }
+  }
+
   for slope in Slope.all { draw_trail(edit frame, slope, now.is_open(slope)) }
   draw_slide(edit frame, slid, playback.progress_after(tick))
+  draw_stock(edit frame, now)
   for slope in Slope.all { draw_sign(edit frame, now, slope, slid.slope, none) }
 }

@@ -1,6 +1,7 @@
 // The screen for a pit: its taps, its column, and what the result means.
 import extra/tui { Frame, Run }
 import ./column
+import ./map
 import ./mountain { Slope }
 import ./paint { run, strong }
 import ./pit { Pit, Swing }
@@ -9,15 +10,16 @@ import ./slide
 
 const heading_rows = 3
 
-// `status` says whether the run is open.
-pub fn draw(edit frame: Frame, dug: Pit, cursor: Size, status: Run) {
+pub fn draw(edit frame: Frame, now: Season, dug: Pit, cursor: Size) {
   frame.put_row(1, 0, [
     strong("Pit on {dug.slope.title}"),
     run("  {dug.column.depth()} cm to the ground  ", paint.gray),
-    status,
+    map.status(now, dug.slope),
   ])
   frame.put_row(1, 1, tap_meter(dug))
   frame.put(2, 2, "cm", paint.ink(paint.gray))
+  stock = [run("charges left ", paint.gray), run(map.charges_left(now))]
+  frame.put_row(frame.columns - tui.row_width(stock) - 1, 2, stock)
 
   var below = paint.blank(frame.columns, frame.rows - heading_rows)
   column.draw(edit below, dug, cursor)

@@ -44,7 +44,7 @@ fn draw_body(edit body: Frame, state: App) {
     })
     :blast_report => report_page.draw(edit body, now, state.blast())
     :pit(cursor) => beside_log(edit body, state, (edit left) => {
-      pit_page.draw(edit left, state.pit(), cursor, map.status(now, state.selected))
+      pit_page.draw(edit left, now, state.pit(), cursor)
     })
     :report(at) => report_page.draw(edit body, now, now.slides[at])
     :ending => draw_card(edit body, ending_page.text(now))

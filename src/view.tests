@@ -209,8 +209,12 @@ fn Game.wait_until(edit self, date: Str) {
   while calendar.date(@state.season.day) != date {
     @state.set_all_open(false)
     @state.start_lifts()
-    while @state.screen is :day(_) | :report(_) { @state.carry_on() }
+    @wait_until_dawn()
   }
+}
+
+fn Game.wait_until_dawn(edit self) {
+  while @state.screen is :day(_) | :report(_) { @state.carry_on() }
 }
 
 // Runs the day, and returns the screen with the report on this slope's slide.
@@ -499,4 +503,77 @@ test "b does nothing in the handbook, the day, the evening, a report or the verd
 test "the key hints name the charge, and all of them fit" {
   expect screen_after("").contains("b charge") and screen_after("").contains("q quit")
   expect screen_after("d").contains("b charge") and screen_after("d").contains("Enter map")
+}
+
+test "at dawn, the map and the pit say how many charges are left" {
+  var game = Game.new(12)
+  expect game.press("").contains("charges left") and game.press("").contains("2 today, 15 total")
+  expect game.press("7db").contains("charges left 1 today, 14 total")
+  expect game.press("6b\r\r").contains("0 today, 13 total")
+  expect not game.press("Cs").contains("charges left")
+  game.wait_until_dawn()
+  expect game.press("").contains("2 today, 13 total")
+}
+
+// Returns the line on a slope's sign that says what a charge did there.
+fn charge_line(screen: Str, slope: Slope) -> Text? {
+  lines = screen.lines()
+  name = "{slope.number()} {slope.title}"
+  row = try lines.find_where(line => line.contains(name))
+  start = lines[row].cut_text(name).0.char_count() - 1
+  for line in [lines[row + 2], lines[row - 1]] {
+    words = line.pad_end(start + 15).char_list()[start..start + 15].map(char => "{char}").join("")
+    if words.contains("fired: ") { return Text(words.trim()) }
+  }
+
+  none
+}
+
+test "until the next dawn, the signs say where a charge was fired and whether it slid" {
+  var game = Game.new(12)
+  for typed in ["7b6b\r\r", "Cs", "\r"] {
+    screen = game.press(typed)
+    expect charge_line(screen, :last_light) == "fired: no slide"
+    expect charge_line(screen, :solarium) == "fired: slid" and screen.count("fired") == 2
+    expect screen.contains("▒")
+  }
+
+  game.wait_until_dawn()
+  expect not game.press("").contains("fired") and not game.press("").contains("▒")
+}
+
+test "a charge's line hides no sign, and no sign hides it or the charges that are left" {
+  size = each((80, 24), (80, 25), (81, 28), (100, 30), (200, 60))
+  for slope in Slope.all {
+    var game = Game.new(12, size)
+    screen = game.press("{slope.number()}b\r\r")
+    expect charge_line(screen, slope) is not none and screen.contains("1 today, 14 total")
+    expect screen.contains("charges left") and screen.count(" open ") + screen.count("DEBRIS") >= 9
+    expect Slope.all.all(other => screen.contains("{other.number()} {other.title}"))
+  }
+}
+
+test "debris shows on the sign, and no key opens its run until the next dawn" {
+  var game = Game.new(20)
+  report = game.press("3b\r")
+  expect report.contains("sugar grown by frost on Dec 2-8") and report.contains("▶ 60")
+  expect report.contains(
+    "Your charge brought down a large slide. Its debris closes the run for today."
+  )
+  for typed in ["\ro", "O"] {
+    screen = game.press(typed)
+    expect screen.contains("DEBRIS")
+      and screen.contains("Debris closes Cornice Bowl today. Next dawn: open.")
+  }
+
+  closes = each(false, true)
+  if closes { expect game.press("c").contains("Next dawn: closed.") }
+  evening = game.press("s\r")
+  expect evening.contains("The runs took $16,000, and closures cost $4,000.")
+    and evening.contains("strikes -----")
+  game.wait_until_dawn()
+  dawn = game.press("")
+  expect dawn.contains("Dec 15")
+    and not dawn.contains("DEBRIS")
+    and dawn.contains("CLOSED") == closes
 }
