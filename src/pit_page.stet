@@ -1,14 +1,13 @@
 // The screen for a pit: its taps, its column, and what the result means.
 import extra/tui { Frame, Run }
+import ./calendar
 import ./column
 import ./map
 import ./mountain { Slope }
-import ./paint { run, strong }
+import ./paint { Paragraph, run, strong }
 import ./pit { Pit, Swing }
 import ./season { Season }
 import ./slide
-
-const heading_rows = 3
 
 pub fn draw(edit frame: Frame, now: Season, dug: Pit, cursor: Size) {
   frame.put_row(1, 0, [
@@ -17,13 +16,30 @@ pub fn draw(edit frame: Frame, now: Season, dug: Pit, cursor: Size) {
     map.status(now, dug.slope),
   ])
   frame.put_row(1, 1, tap_meter(dug))
-  frame.put(2, 2, "cm", paint.ink(paint.gray))
-  stock = [run("charges left ", paint.gray), run(map.charges_left(now))]
-  frame.put_row(frame.columns - tui.row_width(stock) - 1, 2, stock)
 
-  var below = paint.blank(frame.columns, frame.rows - heading_rows)
+  warning = lost_layer_warning(now, dug.slope)
+  paint.write(edit frame, 1, 2, frame.columns - 2, warning)
+  row = 2 + paint.height(warning, frame.columns - 2)
+  frame.put(2, row, "cm", paint.ink(paint.gray))
+  stock = [run("charges left ", paint.gray), run(map.charges_left(now))]
+  frame.put_row(frame.columns - tui.row_width(stock) - 1, row, stock)
+
+  var below = paint.blank(frame.columns, frame.rows - row - 1)
   column.draw(edit below, dug, cursor)
-  frame.put_frame(0, heading_rows, below)
+  frame.put_frame(0, row + 1, below)
+}
+
+// A pit in what a charge left says nothing about the snow that came down.
+fn lost_layer_warning(now: Season, slope: Slope) -> List<Paragraph> {
+  slid = now.charge_slide_on(slope) else return []
+  lost = slid.layer()
+  [
+    [
+      run("Similar slopes may still have the ", paint.gold),
+      column.grain_name(lost.grain),
+      run(" of {calendar.dates(lost.first_day, lost.last_day)}, which this one lost.", paint.gold),
+    ],
+  ]
 }
 
 fn tap_meter(dug: Pit) -> List<Run> {

@@ -68,11 +68,17 @@ fn slope_facts(now: Season, slope: Slope) -> List<Run> {
     run("  {slope.aspect.title}, {slope.height.with_commas()} m, {slope.pitch.title}"),
     run(", {dollars(now.takings(slope))}"),
   ]
-  if now.past_pits.last_where(dug => dug.slope == slope) is some(dug) {
-    runs.extend([run("  dug {calendar.date(dug.day)}: ", paint.gray), column.pit_tag(dug)])
+
+  // A pit that still stands has its reading on the sign.
+  if now.pits.last_where(dug => dug.slope == slope and dug.is_gone) is some(dug) {
+    runs.extend([run("  before charge: ", paint.gray), column.pit_tag(dug)])
+  } else if now.past_pits.last_where(dug => dug.slope == slope) is some(dug) {
+    date = calendar.date(dug.day)
+    label = if dug.is_gone { "  {date} pre-charge " } else { "  dug {date}: " }
+    runs.extend([run(label, paint.gray), column.pit_tag(dug)])
   }
 
-  if now.past_slides.last_where(slid => slid.slope == slope) is some(slid) {
+  if (now.past_slides + now.charge_slides()).last_where(slid => slid.slope == slope) is some(slid) {
     runs.push(run("  slid {calendar.date(slid.day)}", paint.gray))
   }
 

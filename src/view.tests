@@ -577,3 +577,38 @@ test "debris shows on the sign, and no key opens its run until the next dawn" {
     and not dawn.contains("DEBRIS")
     and dawn.contains("CLOSED") == closes
 }
+
+test "a charge takes the pit's reading off the sign, and a new pit shows what's left" {
+  var game = Game.new(12)
+  first = game.press("2dtttt")
+  expect first.contains("138 cm to the ground")
+    and first.contains("POP 4")
+    and not first.contains("Similar slopes")
+
+  screen = game.press("b\r\r")
+  expect screen.count("POP 4") == 1
+    and screen.lines()[22].contains("before charge: POP 4  slid Dec 14")
+  expect screen.contains("pits left 2")
+
+  second = game.press("d" + "t".repeat(12))
+  expect second.contains("76 cm to the ground") and second.contains("pits left 1")
+  expect second.contains("Nothing pops.")
+    and second.contains("Similar slopes may still have the sugar of Dec")
+  expect game.press("\r").contains("open   solid")
+    and game.press("").contains("before charge: POP 4")
+  expect not game.press("3d").contains("Similar slopes")
+}
+
+test "a pit that a charge took can't be dug again without one to spare" {
+  var game = Game.new(12)
+  expect game.press("1d3d2db\r\rd").contains("no time for another pit")
+}
+
+test "the line under the map has room for a pit from before a charge, on later days too" {
+  var game = Game.new(20)
+  expect game.press("3db\r\r").contains("steep, $4,000  before charge: held 0  slid Dec 14")
+  _ = game.press("Cs")
+  game.wait_until_dawn()
+  expect game.press("").contains("steep, $4,000  Dec 14 pre-charge held 0  slid Dec 14")
+  expect not game.press("d").contains("Similar slopes")
+}
