@@ -1,7 +1,7 @@
 // What the player could have known about a slide before it happened.
 import ./pit { Break, Pit }
 import ./season { Season }
-import ./slide { Slide }
+import ./slide { Charge, Slide }
 
 // How many mornings count as recent, including the slide's own.
 pub const recent_days = 3
@@ -16,11 +16,12 @@ pub type Finding =
 pub data PitClue { dug: Pit, finding: Finding }
 
 pub data Clues {
-  snow: Int,              // The cm that recently fell on the slope,
-  rain: Int,              // the mm of rain,
-  was_wind_loaded: Bool,  // and whether the wind was blowing snow onto it.
-  pits: List<PitClue>,    // Recent pits on the slope or one like it, with the newest first.
-  earlier_slide: Slide?,  // The latest one on the same layer, before the slide's day.
+  snow: Int,               // The cm that recently fell on the slope,
+  rain: Int,               // the mm of rain,
+  was_wind_loaded: Bool,   // and whether the wind was blowing snow onto it.
+  pits: List<PitClue>,     // Recent pits on the slope or one like it, with the newest first.
+  earlier_slide: Slide?,   // The latest one on the same layer, from an earlier day or charge.
+  charge: Charge? = none,  // What was fired there that morning, before the day's slide.
 }
 
 // Whether a break came soon enough for some day's jolt to reach it.
@@ -76,7 +77,14 @@ fn is_relevant(dug: Pit, slid: Slide) -> Bool {
   slid.day - dug.day < recent_days and (dug.slope == slid.slope or dug.slope.is_like(slid.slope))
 }
 
-// `slid` is one of today's slides.
+// The day's own slides come all together, after the charges'.
+fn slides_before(now: Season, slid: Slide) -> List<Slide> {
+  at_dawn = now.charge_slides()
+  count = at_dawn.find(slid) else at_dawn.size
+  now.past_slides + at_dawn[..count]
+}
+
+// `slid` is one of today's slides, which may be a charge's.
 pub fn gather(now: Season, slid: Slide) -> Clues {
   recent = now.log().last_items(recent_days).map(day => day.on(slid.slope))
   pits = (now.past_pits + now.pits).filter(dug => is_relevant(dug, slid))
@@ -85,8 +93,10 @@ pub fn gather(now: Season, slid: Slide) -> Clues {
     rain: recent.sum(got => got.rain),
     was_wind_loaded: recent.any(got => got.drift > 0),
     pits: pits
-      .sorted_by(dug => (-dug.day, dug.slope != slid.slope))
+      .sorted_by(dug => (-dug.day, dug.slope != slid.slope, dug.is_gone))
       .map(dug => PitClue { dug, finding: finding(dug, slid) }),
-    earlier_slide: now.past_slides.last_where(other => other.layer().matches(slid.layer())),
+    earlier_slide: slides_before(now, slid)
+      .last_where(other => other.layer().matches(slid.layer())),
+    charge: if slid.is_from_charge { none } else { now.charge_on(slid.slope) },
   }
 }

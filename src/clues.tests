@@ -113,3 +113,28 @@ test "of two parts of the failed layer, a pit's clue is the one that says most" 
     column_of([(:sugar, 1, lower), (:settled, 30, 13), (:sugar, 1, upper), (:powder, cover, 13)])
   expect finding(Pit { slope: :owl_woods, day: 3, column, taps: 12 }, slid) == :broke(told)
 }
+
+test "a charge's slide is an earlier slide for those after it, and not for itself" {
+  var now = Season.new(stormy_start)
+  expect now.fire(:cornice_bowl) is none and now.fire(:raven_chute) is none
+  [first, second] = now.charge_slides() else panic("both should slide")
+  expect gather(now, first).earlier_slide is none and gather(now, first).charge is none
+  expect gather(now, second).earlier_slide == first
+
+  now.start_lifts()
+  slid = now.slide_on(:icebox) else panic("it should slide")
+  expect gather(now, slid).earlier_slide == second and gather(now, slid).charge is none
+}
+
+test "a pit that's gone is still a clue, after the one that replaced it" {
+  var now = Season.new(84)
+  dig(edit now, :raven_chute, 1)
+  expect now.fire(:raven_chute) is none
+  dig(edit now, :raven_chute, 12)
+  now.start_lifts()
+  slid = now.slide_on(:raven_chute) else panic("it should slide")
+  clues = gather(now, slid)
+  expect clues.pits.map(clue => (clue.dug.is_gone, clue.finding))
+    == [(false, :broke(slid.failure)), (true, :held(1))]
+  expect clues.charge == now.charges[0]
+}

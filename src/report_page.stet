@@ -1,12 +1,12 @@
-// The report on a slide: the column as it stood at dawn, the layer that failed, and the clues.
+// The report on a slide: the column as it stood before, the layer that failed, and the clues.
 import extra/tui { Frame, Run }
-import ./calendar
+import ./calendar { Day }
 import ./clues { Clues, PitClue }
 import ./column
 import ./paint { Paragraph, run, strong }
 import ./pit { Pit }
 import ./season { Season }
-import ./slide { Slide }
+import ./slide { Charge, Slide }
 import ./snow { Grain }
 
 const max_pit_clues = 3
@@ -15,7 +15,9 @@ pub fn draw(edit frame: Frame, now: Season, slid: Slide) {
   var left = paint.blank(if frame.columns >= 100 { 52 } else { 36 }, frame.rows - 2)
   dawn = Pit { slope: slid.slope, day: slid.day, column: slid.column, taps: slid.failure.tap }
   column.draw(edit left, dawn, slid.failure.layer)
-  frame.put_row(1, 0, [strong(slid.slope.title), run(" at dawn", paint.gray)])
+  is_second = not slid.is_from_charge and now.charge_slide_on(slid.slope) is not none
+  moment = if is_second { " after the charge" } else { " at dawn" }
+  frame.put_row(1, 0, [strong(slid.slope.title), run(moment, paint.gray)])
   frame.put(2, 1, "cm", paint.ink(paint.gray))
   frame.put_frame(0, 2, left)
 
@@ -35,6 +37,8 @@ pub fn report(now: Season, slid: Slide) -> List<Paragraph> {
 
 fn clue_list(found: Clues, slid: Slide) -> List<Paragraph> {
   var lines: List<Paragraph> = [[run(load_story(found))]]
+  if found.charge is some(fired) { lines.push(charge_story(fired)) }
+
   was_seen = found.pits.any(clue => {
     clue.dug.slope == slid.slope and clue.dug.day == slid.day and clue.finding is :broke(_)
   })
@@ -44,7 +48,7 @@ fn clue_list(found: Clues, slid: Slide) -> List<Paragraph> {
   }
 
   if found.earlier_slide is some(earlier) {
-    lines.push([run("It slid on {earlier.slope.title} on {calendar.date(earlier.day)}.")])
+    lines.push([run("It slid on {earlier.slope.title} {when(earlier.day, slid)}.")])
   }
 
   if found.pits.is_empty() {
@@ -94,9 +98,22 @@ fn listed(items: [Text]) -> Text {
   "{items[..items.size - 1].join(", ")} and {items[items.size - 1]}"
 }
 
+fn when(day: Day, slid: Slide) -> Text {
+  if day == slid.day { "today" } else { "on {calendar.date(day)}" }
+}
+
+fn charge_story(fired: Charge) -> Paragraph {
+  first = fired.slid else return [run("Your charge here at dawn moved nothing.")]
+  [
+    run("Your charge here brought down {first.depth()} cm on "),
+    column.grain_name(first.layer().grain),
+    run(", and left {first.snow_left().depth()} cm."),
+  ]
+}
+
 fn pit_story(clue: PitClue, slid: Slide) -> Paragraph {
-  when = if clue.dug.day == slid.day { "today" } else { "on {calendar.date(clue.dug.day)}" }
-  opening = run("Your {clue.dug.slope.title} pit {when} ")
+  aside = if clue.dug.is_gone { ", before the charge," } else { "" }
+  opening = run("Your {clue.dug.slope.title} pit {when(clue.dug.day, slid)}{aside} ")
   match clue.finding {
     :broke(seen) if seen.pops => [
       opening,

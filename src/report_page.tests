@@ -126,3 +126,57 @@ test "no pit that warned is left out for one that didn't" (taps: BreakTaps, pops
   // Within each kind, the newer pits get the room.
   expect warnings + others == List.filled_by(taps.size, at => at < 3)
 }
+
+test "the report says what a charge did, and which pits are from before one" {
+  gone = Pit { slope: :icebox, day: 20, column: column_of([]), is_gone: true }
+  fired = slide.fire(:icebox, 21, slide_on(:crust).column)
+  found = Clues {
+    ..no_clues,
+    charge: fired,
+    earlier_slide: fired.slid,
+    pits: [PitClue { dug: gone, finding: :absent }],
+  }
+
+  expect lines(found)[1..] == [
+    "Your charge here brought down 38 cm on crust, and left 50 cm.",
+    "A pit here would have shown POP 2.",
+    "It slid on Icebox today.",
+    "Your Icebox pit on Dec 13, before the charge, didn't have this layer.",
+  ]
+  expect lines(Clues { ..no_clues, charge: Charge { slope: :icebox, slid: none } })[1]
+    == "Your charge here at dawn moved nothing."
+}
+
+test "the longest report fits 80 by 24" {
+  grain = each(Grain.all)
+  var pack = column_of([(:settled, 150, 13), (grain, 5, 2), (:wind_slab, 130, 13)])
+  pack.layers[1] = snow.Layer { ..pack.layers[1], first_day: 37, last_day: 50 }
+  pack.layers[2].first_day = 51
+  fired = slide.fire(:cornice_bowl, 60, pack)
+  slid = slide.release(:cornice_bowl, 62, pack, :ordinary, 3) else panic("it should slide")
+  finding: Finding = each(
+    :held(11),
+    :held(12),
+    :unburied,
+    :absent,
+    :broke(Break { layer: 1, tap: 12, pops: true }),
+    :broke(Break { layer: 1, tap: 12, pops: false }),
+  )
+  gone = PitClue {
+    dug: Pit { slope: :cornice_bowl, day: 60, column: pack, is_gone: true },
+    finding,
+  }
+
+  found = Clues {
+    snow: 100,
+    rain: 30,
+    was_wind_loaded: true,
+    pits: [gone, gone, gone],
+    earlier_slide: fired.slid,
+    charge: fired,
+  }
+
+  // The two headings and the gap between them take three rows.
+  text = [layer_story(slid)] + clue_list(found, slid).map(line => paint.bullet(line))
+  expect 3 + paint.height(text, 42) <= 21
+}

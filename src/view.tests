@@ -612,3 +612,55 @@ test "the line under the map has room for a pit from before a charge, on later d
   expect game.press("").contains("steep, $4,000  Dec 14 pre-charge held 0  slid Dec 14")
   expect not game.press("d").contains("Similar slopes")
 }
+
+// The report's side of the screen, as one line.
+fn report_text(screen: Str) -> Text {
+  side = screen.lines()[1..22]
+    .map(line => line.pad_end(80).char_list()[37..].map(char => "{char}").join(""))
+  side.join(" ").words().list().join(" ")
+}
+
+test "a charge's report gives the pit that it took as a clue" {
+  var game = Game.new(12)
+  report = report_text(game.press("2dttttb\r"))
+  expect report.contains("Your Icebox pit today, before the charge, broke on this layer: POP 4.")
+  expect not report.contains("It slid") and not report.contains("would have shown")
+}
+
+test "a charge's slide is a clue to a slide on another slope that day" {
+  var game = Game.new(8)
+  expect report_text(game.press("C1ob\r")).contains("had 59 cm on top")
+  expect not game.press("\r").contains("DEBRIS")
+  report = game.report_on(:cornice_bowl)
+  expect report.contains("nobody under it") and game.state.season.earned_today() == 3000
+  expect report.contains("sugar grown by frost on Dec 2-7")
+    and report.contains("It slid on Raven Chute today.")
+}
+
+test "a deeper layer can slide after a charge, with its own report and strikes" {
+  var game = Game.new(84)
+  first = report_text(game.press("C1ob\r"))
+  expect first.contains("sugar grown by frost on Dec 12-13") and first.contains("had 34 cm on top")
+
+  pit = game.press("\rdtttt")
+  expect pit.contains("88 cm to the ground") and pit.contains("POP 4 on sugar, 27 cm down.")
+  expect pit.contains("sugar     Dec 2-7       POP 4")
+  left_by_charge = copy game.state.pit().column
+  _ = game.press("\r")
+
+  screen = game.report_on(:raven_chute)
+  expect screen.contains("Raven Chute after the charge") and screen.contains("▶ 27")
+  expect screen.contains("sugar grown by frost on Dec 2-7")
+    and screen.contains("on an open run: 1 strike")
+  expect report_text(screen)
+    .contains("Your charge here brought down 34 cm on sugar, and left 88 cm.")
+  expect game.state.season.income == 0 and game.state.season.strikes == 1
+
+  slid = copy game.state.season.slide_on(:raven_chute) else panic("it has slid")
+  expect slid.column == left_by_charge
+  game.wait_until_dawn()
+  _ = game.press("1d")
+  now = game.state.season
+  expect game.state.pit().column
+    == slid.snow_left().weathered(now.day, now.log()[now.day].on(:raven_chute))
+}
