@@ -38,7 +38,9 @@ fn line(label: Str, value: Str) -> Paragraph { [run(label.pad_end(10), paint.gra
 
 pub fn text(now: Season) -> List<Paragraph> {
   Letter { title, color, body } = letter(now.verdict())
-  slides = now.past_slides + now.slides
+  every_slide = now.past_slides + now.charge_slides() + now.slides
+  slides = every_slide.filter(slid => not slid.is_from_charge)
+  brought_down = (every_slide.size - slides.size).with_noun("slide", "slides")
   on_open_runs = slides.count(slid => slid.was_open)
   [
     [strong(title, color)],
@@ -51,6 +53,7 @@ pub fn text(now: Season) -> List<Paragraph> {
       "{dollars(now.income)}, or {now.income_percent()}% of {dollars(now.full_income)}",
     ),
     line("Slides", "{on_open_runs} on open runs, and {slides.size - on_open_runs} on closed ones"),
+    line("Charges", "{now.charges_fired} fired, which brought down {brought_down}"),
     line("Closures", "{now.closures}, of which {now.count_saves()} would have slid if open"),
     line("Pits", "{now.past_pits.size + now.pits.size}"),
     line("Winter", "{now.seed}"),

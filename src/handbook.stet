@@ -2,6 +2,7 @@
 import ./column { grain_name }
 import ./paint { Paragraph, run, strong }
 import ./season
+import ./slide
 import ./snow { Grain }
 
 table about(grain: Grain) -> Str {
@@ -19,7 +20,6 @@ fn legend(grain: Grain) -> Paragraph {
 pub fn text() -> List<Paragraph> {
   opening: List<Paragraph> = [
     [strong("MORNING SKI PATROL", paint.gold), run("  Nine weeks on the Ravenhorn", paint.gray)],
-    [],
     [
       run(
         "Each dawn you have time for {season.pits_per_morning} pits. Dig, tap the column until it "
@@ -39,17 +39,31 @@ pub fn text() -> List<Paragraph> {
       run("on a pop up to tap 5 if it's mellow, 6 if it's steep and 7 if it's sheer. "),
       run("A busy day adds one to that, and pays double."),
     ],
-    [],
     [
+      run("Press "),
+      strong("b", paint.gold),
+      run(" for a "),
+      strong("charge", paint.gold),
       run(
-        "Closed runs earn nothing, and the owners need {season.break_even_percent}% of the full income. "
+        ": {season.charges_per_season} a winter, {season.charges_per_morning} a morning, 1 to a slope. "
+      ),
+      run(
+        "Snow that pops by tap {slide.charge_jolt} slides at once, for no strike, but deeper snow may "
+      ),
+      run(
+        "still go. Debris from {slide.debris_depth} cm closes the run that day. If nothing moves, that's no all-clear."
+      ),
+    ],
+    [
+      strong("Closed", paint.red),
+      run(
+        " runs earn nothing, and the owners need {season.break_even_percent}% of the full income. "
       ),
       run("A slide on an open run is 1 strike, or 2 if it's 60 cm deep. "),
       run(
         "At {season.max_strikes} strikes your career is over, and one slide of 120 cm is enough."
       ),
     ],
-    [],
     [run("O and C open and close every run. The snow is invented, and only for play.", paint.gray)],
   ]
   opening + Grain.all.map(grain => legend(grain)) + closing

@@ -664,3 +664,24 @@ test "a deeper layer can slide after a charge, with its own report and strikes" 
   expect game.state.pit().column
     == slid.snow_left().weathered(now.day, now.log()[now.day].on(:raven_chute))
 }
+
+test "the verdict counts charges and their slides apart, up to the last morning's" {
+  // In this winter, one of each morning's two charges brings its slope down.
+  var game = Game.new(9)
+  _ = game.press("7b\r\r6b\r\r")
+  game.wait_until("Feb 14")
+  _ = game.press("1b\r\r2b\r\r")
+  expect game.state.season.charge_slides().size == 1
+  _ = game.press("s")
+  now = copy game.state.season
+  by_days = now.past_slides.size - 1 + now.slides.size
+  screen = game.play_out()
+  expect screen.contains("Charges   4 fired, which brought down 2 slides")
+  expect screen.contains("0 on open runs, and {by_days} on closed ones")
+    and screen.contains("Winter    9")
+}
+
+test "the handbook explains charges, and all of it fits" {
+  expect screen_after("?").contains("15 a winter, 2 a morning, 1 to a slope")
+  expect paint.height(handbook.text(), page_width) <= 21
+}
