@@ -136,7 +136,7 @@ fn pit_story(clue: PitClue, slid: Slide) -> Paragraph {
 pub fn outcome(slid: Slide) -> List<Run> {
   size = slid.severity()
   if slid.is_from_charge {
-    after = if slid.leaves_debris() {
+    after = if slid.leaves_debris {
       "Its debris closes the run for today."
     } else {
       "It leaves no debris on the run."

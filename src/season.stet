@@ -232,14 +232,14 @@ pub fn Season.fire(edit self, slope: Slope) -> Refusal? {
 }
 
 pub fn Season.has_debris(self, slope: Slope) -> Bool {
-  @charges.any(fired => fired.slope == slope and fired.slid is some(slid) and slid.leaves_debris())
+  @charges.any(fired => fired.slope == slope and fired.slid is some(slid) and slid.leaves_debris)
 }
 
 pub fn Season.is_open(self, slope: Slope) -> Bool {
-  // A run is as it was set, unless a charge has brought 60 cm down on it today.
+  // A run is as it was set, unless a charge has left debris on it today.
   claim result
     == (@open[Int(slope)] and every fired in @charges {
-      if fired.slope == slope and fired.slid is some(slid) { slab_depth(slid) < 60 }
+      if fired.slope == slope and fired.slid is some(slid) { not slid.leaves_debris }
     })
 
   @open[Int(slope)] and not @has_debris(slope)
@@ -326,14 +326,10 @@ spec fn Season.earned_by(self, slope: Slope) -> Int {
   if @is_open(slope) and not @slides.any(slid => slid.slope == slope) { @takings(slope) } else { 0 }
 }
 
-spec fn slab_depth(slid: Slide) -> Int {
-  slid.column.layers[slid.failure.layer + 1..].sum(layer => layer.depth)
-}
-
 // The handbook's scoring, written out apart from `strikes_for` and `Severity` so that it checks
 // them.
 spec fn strikes_owed(slid: Slide) -> Int {
-  depth = slab_depth(slid)
+  depth = slide.slab_depth(slid)
   if not slid.was_open { 0 } else if depth >= 120 { 5 } else if depth >= 60 { 2 } else { 1 }
 }
 

@@ -64,6 +64,7 @@ pub type Slide {
   pub readonly day: Day,
   pub readonly was_open: Bool,
   pub readonly is_from_charge: Bool = false,
+  pub readonly leaves_debris: Bool = false,
   pub readonly column: Snowpack,
   pub readonly failure: Break,
 }
@@ -92,6 +93,10 @@ pub fn release(slope: Slope, day: Day, column: Snowpack, traffic: Traffic, luck:
   Slide { slope, day, was_open: traffic is not :closed, column, failure }
 }
 
+pub spec fn slab_depth(slid: Slide) -> Int {
+  slid.column.layers[slid.failure.layer + 1..].sum(layer => layer.depth)
+}
+
 // A charge that has been fired, and the slide that it brought down, if any.
 pub data Charge { slope: Slope, slid: Slide? }
 
@@ -103,12 +108,22 @@ pub fn fire(slope: Slope, day: Day, column: Snowpack) -> Charge {
       and slide.column == column
       and slide.is_from_charge
       and not slide.was_open
+      and slide.leaves_debris == (slab_depth(slide) >= 60)
   }
 
   failure = pit.first_pop(column, charge_jolt) else return Charge { slope, slid: none }
+  leaves_debris = column.depth_above(failure.layer) >= debris_depth
   Charge {
     slope,
-    slid: Slide { slope, day, was_open: false, is_from_charge: true, column, failure },
+    slid: Slide {
+      slope,
+      day,
+      was_open: false,
+      is_from_charge: true,
+      leaves_debris,
+      column,
+      failure,
+    },
   }
 }
 
@@ -125,13 +140,24 @@ pub proof fn closing_is_safer(
   }
 }
 
+// A charge makes no new danger. Any pop in the snow that it left was there before, at the same tap.
+pub proof fn firing_adds_no_pop(slid: Slide, layer: Size) {
+  claim if pit.break_at(slid.snow_left(), layer) is some(after) and after.pops {
+    if pit.break_at(slid.column, layer) returns before { before == after }
+  }
+
+  if layer < slid.failure.layer {
+    spec layers = slid.column.layers
+    prove layers[layer + 1..]
+      == layers[..slid.failure.layer][layer + 1..] + layers[slid.failure.layer..]
+  }
+}
+
 pub fn Slide.layer(self) -> Layer { @column.layers[@failure.layer] }
 
 pub fn Slide.depth(self) -> Int { @column.depth_above(@failure.layer) }
 
 pub fn Slide.severity(self) -> Severity { severity_of(@depth()) }
-
-pub fn Slide.leaves_debris(self) -> Bool { @is_from_charge and @depth() >= debris_depth }
 
 // The slide takes the failed layer with it, and everything above.
 pub fn Slide.snow_left(self) -> Snowpack { Snowpack { layers: @column.layers[..@failure.layer] } }
