@@ -30,7 +30,12 @@ fn main() {
   terminal.add("\r2dtttt".bytes)
   wait_for(terminal, edit screen, "POP 4 on sugar")
 
-  // The first day plays in real time, with the dangerous run left open.
+  // A charge's slide plays in real time, and its report follows with no key.
+  terminal.add("\r6b".bytes)
+  wait_for(terminal, edit screen, "Solarium lets go!")
+  wait_for(terminal, edit screen, "Your charge brought down a small slide.")
+
+  // So does the first day, with the dangerous run left open.
   terminal.add("\rC2os".bytes)
   wait_for(terminal, edit screen, "AVALANCHE on Icebox")
   wait_for(terminal, edit screen, "16:00")
@@ -41,11 +46,12 @@ fn main() {
   for day in 2..=63 {
     terminal.add("\r".repeat(11).bytes)
     wait_for(terminal, edit screen, " {day}/63  pits left 3")
-    terminal.add("Cs".bytes)
+    terminal.add("1b\r\r3b\r\rCs".bytes)
   }
 
   terminal.add("\r".repeat(11).bytes)
   wait_for(terminal, edit screen, "can't pay its bills")
+  wait_for(terminal, edit screen, "15 fired")
   terminal.add("q".bytes)
 
   // Read to the end, since it can't end while the terminal's buffer is full.
