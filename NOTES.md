@@ -33,6 +33,7 @@ None.
 - A report lists up to three pits from the last three mornings, on that slope or one like it. Those that broke on the failed layer by tap 8 come first, and then the rest, each newest first.
 - Layers on two slopes count as the same if they're of one kind and their dates overlap. If a pit broke on several that count, a report gives the first to pop by tap 8, or else the first to break.
 - A charge is fired at dawn, and costs no money and no pit. It's spent even if nothing moves, which is no all-clear. A refusal says why, and spends nothing.
+- A pit's all-clear is about the day's jolt. A charge still brings down a POP 6 that's "too stubborn" for mellow Owl Woods.
 - A charge's slide plays on the map, and its report follows by itself or on Enter. Then it's the same dawn, on the map. A charge that moves nothing leaves the player where they were.
 - The day's usual jolt, with the same luck, falls on the snow that a charge left.
 - A charge's slide of 60 cm or more buries the run in debris. It counts as closed that day, for the jolt, the takings and the verdict's closures. Opening or closing it sets how it will be the next dawn.

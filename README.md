@@ -2,7 +2,8 @@
 
 A terminal game. You lead the patrol on the Ravenhorn for nine weeks. Each dawn you dig three pits,
 tap their columns of snow to see where they break, and open or close each of nine runs. Closures
-drain the income, and slides on open runs end careers. The snow model is invented, and only for play.
+drain the income, and slides on open runs end careers. A few charges let you bring a slope down
+before anyone is on it. The snow model is invented, and only for play.
 
     stet build
     tmp/main        # a new winter
@@ -15,30 +16,50 @@ It's laid out for a terminal of 80 by 24 or more, and looks best in true color.
 | `1`-`9`, `←` `→` | Choose a slope. Those marked `≈` are like it in height and exposure. |
 | `d` | Dig a pit there, or go back to one. |
 | `t`, Space | Tap the column. The sooner it pops, the likelier a slide. |
+| `b` | Fire a charge on the slope, from the map or its pit. |
 | `↑` `↓` | Scroll the weather log. In a pit, pick a layer and see the weather that made it. |
 | `o` `c`, `O` `C` | Open or close the run, or all of them. |
 | `s` | Start the lifts, and watch the day. |
-| Enter | Leave a pit, skip to the evening, or carry on. |
+| Enter | Leave a pit, skip a charge's slide or the day, or carry on. |
 | `?`, `q` | Read the handbook, which has the scoring, or quit. |
+
+## Charges
+You have 15 a winter, and may fire two a morning, one to a slope. They cost no money and no pit.
+- A charge is a jolt of exactly 6 taps. If the column pops by then, the slope slides at once, and
+  it's never a strike. If nothing moves, the charge is still spent, and that's no all-clear.
+- The day's jolt falls on what's left, so a deeper layer can still slide.
+- A slide of 60 cm or more buries the run in debris, which closes it for that day.
+- The slide takes your pit there with it. A new pit shows what's left, but similar slopes may still
+  have the layer that this one lost.
 
 ## What's proved
 The numbers are those of the rules in NOTES.md. Each proof covers the calls that return.
 
 **Slides and pits (1, 4)**
-- A pit and a slide on the same slope and day have the same column of snow. The layer that fails is
-  the first that this column pops on, by tap 8. A pit that has popped at all popped on that layer,
-  and so has one that was tapped as far as the day's worst jolt.
+- A day's slide has the same column of snow as that morning's pit there, unless a charge took the
+  pit. The layer that fails is the first that this column pops on, by tap 8. If that pit has popped
+  at all, or was tapped as far as the day's worst jolt, it popped on that layer.
 - Given a day's jolt, a run slides exactly when its column would pop by that tap, and closing it
   never causes a slide. How the jolt is rolled, and whether a break pops or crumbles, are only tested.
-- "Nothing pops", "Too stubborn" and "too loose to slide" are never said of a run that can slide that
-  day, after any number of taps, and a finished pit on any other run says one of them. "solid" and
-  "loose" on a run's sign are as safe. The proof stops at those words. Drawing them is only tested,
-  and so is when a pit warns about similar slopes.
-- A morning never has more than three pits, and you can always dig until you have three.
+- "Nothing pops", "Too stubborn" and "too loose to slide" are never said of a run that the day's
+  jolt can set off, after any number of taps, and a finished pit on any other run says one of them.
+  "solid" and "loose" on a run's sign are as safe. The proof stops at those words. Drawing them is
+  only tested, and so is when a pit warns about similar slopes.
+- A morning never has more than three pits, counting any that a charge took, and you can always dig
+  until you have three.
+
+**Charges (8, 9)**
+- A charge brings a slope down exactly when its column pops by tap 6. The slope loses the first layer
+  to pop, or the deeper of two, with all above it, and its pit. No other snow or pit changes.
+- Firing changes neither the strikes nor the income, and makes no new pop in the snow that's left.
+- There are never more than 15 a winter, two a morning or one a morning on a slope. Nothing else
+  refuses a charge, and a refusal spends nothing. The reason that it gives is only tested.
+- A run is open exactly when it's set open and no charge has brought 60 cm or more down on it that day.
 
 **Snow and weather (2, 3)**
 - Each slope starts with what the logged weather left on that slope. Each night takes away what
-  slid, on a closed run too, and applies the log's newest entry. No other action changes the snow.
+  slid, on a closed run too, and applies the log's newest entry. Only the night and a charge change
+  the snow.
 - A slope gets snow or rain exactly when the log has some, and sugar only under a cold, clear sky.
   A layer that's dated last night is of a kind that the night's weather makes, and frost or a melt
   always leaves one. How deep and how strong layers are, and how they age, are only tested.
@@ -47,7 +68,7 @@ The numbers are those of the rules in NOTES.md. Each proof covers the calls that
   while that one frosts. Which slopes are similar, and that their pits agree, are only tested.
 
 **The score (5)**
-- A run stays as it was last set. Digging, tapping, the day and the night never open or close it.
+- A run stays as it was last set. Digging, tapping, firing, the day and the night never change that.
 - A day adds exactly the takings of the open runs that didn't slide, and 1, 2 or 5 strikes for each
   slide on an open run, by its depth. No slide counts twice, and no other action changes either
   total. What a run's takings are, and which days pay double, are only tested.
@@ -56,14 +77,15 @@ The numbers are those of the rules in NOTES.md. Each proof covers the calls that
 
 **Reports (6)**
 - Carrying on from the evening goes through each slide's report in turn, and neither the next dawn
-  nor the verdict can come before the last. What a report looks like is only tested.
+  nor the verdict can come before the last. A charge's slide goes on the screen at once, and only
+  its report can follow. What a report looks like is only tested.
 - A clue about a pit gives a break only if your taps reached it, and gives one if they reached any on
   that layer. If one came by tap 8, so does the one it gives, and a pop by then is never passed off
   as a crumble or a later pop. Which layers count as the same, and which clues are gathered and
   listed, are only tested.
 
 ## What's only tested
-These are measured over 20 or 60 fixed winters, so a single winter may do worse.
+These are measured over 20 to 300 fixed winters, so a single winter may do worse.
 - For every pair of similar slopes, "in danger" being a pop by tap 8: after a green sign on one, the
   other is in danger on at most 30% of mornings, and a third less often than usual. After a pop by
   tap 6, it's in danger on at least 55%, and the average over all pairs is at least 85%.
@@ -71,10 +93,13 @@ These are measured over 20 or 60 fixed winters, so a single winter may do worse.
 - Opening everything ends a career, and closing everything ruins the area. A simple, careful patrol
   avoids dismissal in at least 85% of winters, and is kept on in more than half. With another
   winter's pits, it's kept on in at most 10%.
+- A careful patrol that aims its charges at the sugar in its pits earns more in all than one with no
+  charges, and more than one that aims by three days' load, at any of four thresholds. Opening
+  everything ends a career with either aim.
 
 The weather generator, the keys and everything that's drawn are only tested too.
 
-It's checked at run time that digging and closing happen only at dawn, and that a new winter starts
+It's checked at run time that digging, firing and closing happen only at dawn, and that a new winter starts
 only from the verdict. So are indexes and arithmetic.
 
 ## The code
