@@ -145,12 +145,6 @@ pub proof fn firing_adds_no_pop(slid: Slide, layer: Size) {
   claim if pit.break_at(slid.snow_left(), layer) is some(after) and after.pops {
     if pit.break_at(slid.column, layer) returns before { before == after }
   }
-
-  if layer < slid.failure.layer {
-    spec layers = slid.column.layers
-    prove layers[layer + 1..]
-      == layers[..slid.failure.layer][layer + 1..] + layers[slid.failure.layer..]
-  }
 }
 
 pub fn Slide.layer(self) -> Layer { @column.layers[@failure.layer] }
