@@ -1,7 +1,7 @@
 # Notes
 
 ## Open questions
-None.
+- Is rule 10's margin wide enough? Over 3,000 winters, a careful patrol that aims by its pits earns about 11% more than with no charges, but only about 3% more than the best aim by the weather that was tried. Opening everything, with charges, survives about 1 winter in 170, against 1 in 1,000 without. The ticket's numbers are kept as given.
 
 ## Rules that must always hold
 1. A slide breaks on a layer that a pit on that slope would have shown me that morning.

@@ -49,8 +49,8 @@ The numbers are those of the rules in NOTES.md. Each proof covers the calls that
   until you have three.
 
 **Charges (8, 9)**
-- A charge brings a slope down exactly when its column pops by tap 6. The slope loses the first layer
-  to pop, or the deeper of two, with all above it, and its pit. No other snow or pit changes.
+- A charge brings a slope down exactly when its column pops by tap 6. The slope loses the first
+  layer to pop, or the deeper of two, with all above it, and its pit. No other snow or pit changes.
 - Firing changes neither the strikes nor the income, and makes no new pop in the snow that's left.
 - There are never more than 15 a winter, two a morning or one a morning on a slope. Nothing else
   refuses a charge, and a refusal spends nothing. The reason that it gives is only tested.
@@ -99,8 +99,8 @@ These are measured over 20 to 300 fixed winters, so a single winter may do worse
 
 The weather generator, the keys and everything that's drawn are only tested too.
 
-It's checked at run time that digging, firing and closing happen only at dawn, and that a new winter starts
-only from the verdict. So are indexes and arithmetic.
+It's checked at run time that digging, firing and closing happen only at dawn, and that a new winter
+starts only from the verdict. So are indexes and arithmetic.
 
 ## The code
 The rules know nothing of the screen. In src/, `weather` feeds `snow`, which `pit` and `slide` both
