@@ -1,7 +1,7 @@
 # Notes
 
 ## Open questions
-- Is rule 10's margin wide enough? Over 3,000 winters, a careful patrol that aims by its pits earns about 11% more than with no charges, but only about 3% more than the best aim by the weather that was tried. Opening everything, with charges, survives about 1 winter in 170, against 1 in 1,000 without. The ticket's numbers are kept as given.
+- What should a slide do to a wait? The ticket says that a wait shows no evening screens and needs no more keys, but rule 6 says that every slide is shown, and the ticket doesn't name it. So rule 6 is kept: a wait pauses for each slide's report, on a closed run too, and Enter carries it on to where the ticket says it lands. Should it end at the next dawn instead, so that runs can be closed?
 
 ## Rules that must always hold
 1. A slide breaks on a layer that a pit on that slope would have shown me that morning.
@@ -13,7 +13,9 @@
 7. Reading the snow pays: it beats opening everything, and it beats closing everything.
 8. A charge brings a slope down exactly when a pit there would pop by tap 6, on that very layer, and never costs me a strike.
 9. I never get more than 15 charges a winter, two a morning, or one a morning on any slope.
-10. Over many winters, charges aimed by pits earn more than none, and more than charges aimed by the weather alone. Opening everything still ends a career.
+10. Over many winters, charges aimed by pits earn more than none, and more than charges aimed by the weather alone. Opening everything still ends a career, in at least 99 winters of 100.
+11. A wait leaves the snow and the score exactly as playing those days one at a time would, with the same luck.
+12. A wait never carries me past a dawn whose log entry has rain, 7 cm of snow or more, or a wind over 25.
 
 ## Other rules
 - There are no saved games.
@@ -42,5 +44,10 @@
 - Any pit that's dug that morning in what a charge left warns that similar slopes may still have the lost layer.
 - A charge's slide is an earlier slide for every slide after it, including the same morning's second charge. The report on a day's slide says what that morning's charge on its slope did.
 - The verdict counts the charges and their slides apart from the other slides.
+- A wait plays today as it was left, whatever today's weather, and then up to six more days with no pits and no charges.
+- A wait pauses on a day with slides, for their reports alone, and goes on after the last. Its seven days and its summary count from where `w` was pressed.
+- A wait that plays February 14, or brings the fifth strike, goes to the verdict after that day's reports, with no summary.
+- A wait's summary adds up what each evening would have said, so debris counts as a closure, and an open run that slid counts in neither sum.
+- The handbook opens at its first page, and Enter leaves it from either.
 - Quitting asks first only once the lifts have run, and before the verdict.
 - A terminal smaller than 80 by 24 still plays, with some of the screen cut off.
