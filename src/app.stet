@@ -1,11 +1,13 @@
 // What the player is looking at, and what each of their actions does. Nothing here draws.
 import ./calendar { Day }
 import ./mountain { Slope, slope_count }
+import ./paint { dollars }
 import ./pit { Pit }
 import ./playback { Tick }
 import ./season { Refusal, Season }
 import ./slide { Slide }
 import ./snow { Layer }
+import ./waiting { Wait }
 
 pub type Screen =
   | map
@@ -24,8 +26,9 @@ pub type App {
   pub readonly selected: Slope = :raven_chute,
   pub readonly screen: Screen = :map,
   pub overlay: Overlay? = none,
-  pub readonly notice: Text = "",  // Why the last key seemed to do nothing.
+  pub readonly notice: Text = "",  // What the last key did, or why it seemed to do nothing.
   log_scroll: Size = 0,            // How many days back the weather log starts.
+  paused_wait: Wait? = none,       // It goes on after today's reports.
 }
   // Decisions are offered only at dawn.
   claim (@screen is :map | :pit(_) | :blast(_) | :blast_report) == (@season.phase is :dawn)
@@ -183,6 +186,26 @@ pub fn App.start_lifts(edit self) {
   (@screen, @log_scroll) = (:day(0), 0)
 }
 
+pub fn App.wait(edit self) {
+  require @screen is :map
+
+  @log_scroll = 0
+  @play_wait(Wait.new())
+}
+
+// A wait skips every screen but a slide's report, which nothing may skip.
+fn App.play_wait(edit self, take wait: Wait) {
+  wait.play(edit @season)
+  if @season.phase is :dawn {
+    @notice = "Waited {wait.days.with_noun("day", "days")}. "
+      + "The runs took {dollars(wait.earned)}, and closures cost {dollars(wait.forgone)}."
+  } else if @season.slides.is_empty() {
+    @screen = :ending
+  } else {
+    (@screen, @paused_wait) = (:report(0), wait)
+  }
+}
+
 pub fn App.is_playing(self) -> Bool { @screen is :day(tick) and tick < playback.last_tick }
 
 pub fn App.is_animated(self) -> Bool { @is_playing() or @screen is :blast(_) }
@@ -200,8 +223,8 @@ pub fn App.time(self) -> Tick? {
   if @season.phase is :evening { playback.last_tick } else { none }
 }
 
-// Skips to the evening, or goes on from there through the slides' reports to the next dawn. A
-// charge's slide goes on to its report, and from there to the same dawn.
+// Skips to the evening, or goes on from there through the slides' reports to the next dawn, where
+// a paused wait goes on. A charge's slide goes on to its report, and from there to the same dawn.
 pub fn App.carry_on(edit self) {
   spec reached = reports_reached(old @screen, old @season)
   claim if (old @season).phase is :evening and not (old self).is_playing() {
@@ -234,6 +257,7 @@ fn App.report_from(edit self, at: Size) {
   } else {
     @season.sleep()
     @screen = :map
+    if @paused_wait.take() is some(wait) { @play_wait(wait) }
   }
 }
 

@@ -53,6 +53,7 @@ fn on_map(edit state: App) {
   if typed('d') { state.dig() }
   if typed('b') { state.fire() }
   if typed('s') { state.start_lifts() }
+  if typed('w') { state.wait() }
 }
 
 fn in_pit(edit state: App) {
@@ -111,7 +112,7 @@ pub fn hints(state: App) -> List<(Str, Str)> {
       ("o", "open"),
       ("c", "close"),
       ("s", "start"),
-      ("↑↓", "log"),
+      ("w", "wait"),
       ("?", "help"),
       ("q", "quit"),
     ]

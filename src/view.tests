@@ -2,6 +2,7 @@
 import ./calendar
 import ./mountain { Slope }
 import ./playback
+import ./slide { Slide }
 
 type Game { state: App, session: ui.Session }
 
@@ -684,4 +685,197 @@ test "the verdict counts charges and their slides apart, up to the last morning'
 test "the handbook explains charges, and all of it fits" {
   expect screen_after("?").contains("15 a winter, 2 a morning, 1 to a slope")
   expect paint.height(handbook.text(), page_width) <= 21
+}
+
+// The line under the map.
+fn news(screen: Str) -> Text { screen.lines()[22].trim() }
+
+test "w lands on the map when the weather turns, or after seven days, and sums up the days" {
+  (seed, header, entry, days, took) = each(
+    (38, "Dec 19  6/63", "Dec 19 snow 6 ", "5 days", "$100,000"),
+    (6, "Dec 17  4/63", "Dec 16 snow 6 ", "3 days", "$60,000"),
+    (107, "Dec 15  2/63", "Dec 15 rain 6 ", "1 day", "$20,000"),
+    (93, "Dec 21  8/63", "Dec 21 ", "7 days", "$180,000"),
+  )
+  var game = Game.new(seed)
+  screen = game.press("w")
+  expect screen.contains("{header}  pits left 3") and screen.contains("2 today, 15 total")
+  expect screen.contains(entry) and screen.contains("▶1 Raven Chute")
+  expect news(screen) == "Waited {days}. The runs took {took}, and closures cost $0."
+  expect game.wait(50) == screen
+}
+
+test "a wait keeps the closures, the chosen slope and today's pit, and sums up until the next key" {
+  var game = Game.new(232)
+  screen = game.press("2{whole_pit}3c2w")
+  expect screen.contains("Dec 17  4/63") and screen.contains("Dec 17 snow 7 ")
+  expect news(screen) == "Waited 3 days. The runs took $48,000, and closures cost $12,000."
+  expect screen.count("CLOSED") == 1 and not game.state.season.is_open(:cornice_bowl)
+  expect screen.contains("▶2 Icebox")
+  line = news(game.press("2"))
+  expect line.starts_with("Icebox") and line.contains("dug Dec 14: POP 11")
+}
+
+test "today's own wind doesn't hold a wait up, and today's debris closes its run for one day" {
+  var game = Game.new(20)
+  expect game.press("3b\r\r").contains("DEBRIS") and game.state.season.log().last()?.wind == 65
+  screen = game.press("w")
+  expect screen.contains("Dec 17  4/63") and screen.contains("2 today, 14 total")
+  expect news(screen) == "Waited 3 days. The runs took $56,000, and closures cost $4,000."
+  expect not screen.contains("DEBRIS") and not screen.contains("CLOSED")
+}
+
+test "after a wait, the log shows its newest entry" {
+  var game = Game.new(38)
+  expect game.press(down.repeat(5) + "w").lines()[3].contains("Dec 19 snow 6 ")
+}
+
+test "a wait that plays the last day goes to the verdict" {
+  var game = Game.new(232)
+  game.wait_until("Feb 12")
+  screen = game.press("w")
+  expect screen.contains("63 of 63") and screen.contains("$0, or 0% of $1,800,000")
+  expect screen.contains("Closures  567") and not screen.contains("Waited")
+}
+
+test "w does nothing in a pit, the handbook, a charge's slide, the day, the evening or a report" {
+  var game = Game.new(12)
+  for (typed, shows) in [
+    ("2d", "Pit on Icebox"),
+    ("\r?", "MORNING SKI"),
+    ("\r6b", "Solarium lets go!"),
+    ("\r", "Your charge"),
+    ("\rs", "9:00"),
+    ("\r", "16:00"),
+    ("\r", "The clues"),
+    ("q", "won't be saved"),
+  ] {
+    screen = game.press(typed)
+    expect screen.contains(shows) and game.press("w") == screen
+  }
+}
+
+test "w does nothing at the verdict" {
+  var game = Game.new(12)
+  verdict = game.play_out()
+  expect game.press("w") == verdict
+}
+
+test "the key hints name the wait, on the map alone" {
+  expect screen_after("").contains("s start  w wait  ? help  q quit")
+  expect not screen_after("d").contains("w wait")
+}
+
+test "a wait pauses for each slide's report, and then goes on to where it would have landed" {
+  var game = Game.new(0)
+  first = game.press("w")
+  expect first.contains("Mon Dec 14") and first.contains("Larch Glades at dawn")
+  expect first.contains("The layer that failed") and first.contains("The clues")
+  expect game.press("w") == first and game.wait(50) == first
+
+  second = game.press("\r")
+  expect second.contains("Tue Dec 15") and second.contains("Raven Chute at dawn")
+  dawn = game.press("\r")
+  expect dawn.contains("Dec 18  5/63  pits left 3") and dawn.contains("strikes XX---")
+  expect news(dawn) == "Waited 4 days. The runs took $75,000, and closures cost $0."
+
+  // That wait is over, so the next day is played by itself.
+  _ = game.press("Cs")
+  game.wait_until_dawn()
+  expect game.press("").contains("Dec 19  6/63") and not game.press("").contains("Waited")
+}
+
+test "a wait reports a slide on a closed run too" {
+  var game = Game.new(8)
+  report = game.press("Cw")
+  expect report.contains("Cornice Bowl at dawn") and report.contains("nobody under it")
+}
+
+test "a pause doesn't give a wait more than its seven days" {
+  var game = Game.new(30)
+  expect game.press("w").contains("Icebox at dawn")
+  expect news(game.press("\r")) == "Waited 7 days. The runs took $178,000, and closures cost $0."
+}
+
+test "a wait that ends the career shows every report, and then the verdict" {
+  var game = Game.new(57)
+  for (typed, slope) in [("w", "Larch Glades"), ("\r", "Solarium"), ("\r", "Sunrise Face")] {
+    expect game.press(typed).contains("{slope} at dawn")
+  }
+
+  verdict = game.press("\r")
+  expect verdict.contains("Your career is over") and verdict.contains("2 of 63")
+  _ = game.press("rCs")
+  game.wait_until_dawn()
+  expect game.press("").contains("Dec 15  2/63")
+}
+
+// Carries on to a dawn or the verdict, and returns the slides that were reported on the way.
+fn App.read_reports(edit self) -> List<Slide> {
+  var reported = List<Slide>()
+  while @screen is :day(_) | :report(_) {
+    if @screen is :report(at) { reported.push(@season.slides[at]) }
+    @carry_on()
+  }
+
+  reported
+}
+
+// Does by hand what the ticket says that a wait does. Returns the reports, and the summary.
+fn App.wait_by_hand(edit self) -> (List<Slide>, Text) {
+  var reported = List<Slide>(), days = 0, cost = 0
+  income = @season.income
+  loop {
+    cost += Slope.all.sum(slope => if @season.is_open(slope) { 0 } else { @season.takings(slope) })
+    @start_lifts()
+    reported.append(@read_reports())
+    days += 1
+    if @screen is :ending { return (reported, "") }
+
+    entry = @season.log()[@season.day]
+    is_rain = entry.snowfall > 0 and entry.temperature >= 1
+    if is_rain or entry.snowfall >= 7 or entry.wind > 25 or days == 7 { break }
+  }
+
+  took = @season.income - income
+  (
+    reported,
+    "Waited {days} {if days == 1 { "day" } else { "days" }}. "
+      + "The runs took ${took.with_commas()}, and closures cost ${cost.with_commas()}.",
+  )
+}
+
+test "from any morning, each wait matches playing its days one at a time" (
+  seed: Int,
+  morning: Morning,
+  open: List<Slope>,
+  dug: Slope,
+  fired_on: Slope?,
+) {
+  var game = Game.new(seed)
+  game.wait_until(calendar.date(morning))
+  edit state = game.state
+  for slope in open {
+    state.select(slope)
+    state.set_open(true)
+  }
+
+  if fired_on is some(slope) {
+    state.select(slope)
+    state.fire()
+    while not state.is_deciding() { state.carry_on() }
+  }
+
+  state.select(dug)
+  state.dig()
+  state.leave_pit()
+  while state.screen is not :ending {
+    state.clear_notice()
+    var by_hand = copy state
+    (reported, summary) = by_hand.wait_by_hand()
+    state.wait()
+    expect state.read_reports() == reported and state.notice == summary
+    expect state.season == by_hand.season and state.screen == by_hand.screen
+    expect state.selected == dug
+  }
 }
