@@ -1,5 +1,6 @@
 // What the player is looking at, and what each of their actions does. Nothing here draws.
 import ./calendar { Day }
+import ./handbook { Page }
 import ./mountain { Slope, slope_count }
 import ./paint { dollars }
 import ./pit { Pit }
@@ -19,7 +20,7 @@ pub type Screen =
   | ending
 
 // Either of these covers the screen, and holds up the day, until it's dismissed.
-pub type Overlay = handbook | quit_question
+pub type Overlay = handbook(Page) | quit_question
 
 pub type App {
   pub readonly season: Season,

@@ -1,9 +1,11 @@
-// The patrol handbook, which opens the game. It has to fit in 76 columns and 21 rows.
+// The patrol handbook, which opens the game. Each page has to fit in 76 columns and 21 rows.
 import ./column { grain_name }
 import ./paint { Paragraph, run, strong }
 import ./season
 import ./slide
 import ./snow { Grain }
+
+pub type Page = basics | more
 
 table about(grain: Grain) -> Str {
   :powder    => "New snow. Weak when it's first buried, and sound in a few days."
@@ -17,9 +19,21 @@ fn legend(grain: Grain) -> Paragraph {
   [grain_name(grain), run(" ".repeat(10 - grain.title.size)), run(about(grain))]
 }
 
-pub fn text() -> List<Paragraph> {
+pub fn text(page: Page) -> List<Paragraph> {
+  (subtitle, paragraphs) = match page {
+    :basics => ("Nine weeks on the Ravenhorn", basics())
+    :more => ("Charges", more())
+  }
+
+  title: Paragraph = [
+    strong("MORNING SKI PATROL", paint.gold),
+    run("  {subtitle}  (page {Int(page) + 1} of {Page.all.size})", paint.gray),
+  ]
+  [title, []] + paragraphs
+}
+
+fn basics() -> List<Paragraph> {
   opening: List<Paragraph> = [
-    [strong("MORNING SKI PATROL", paint.gold), run("  Nine weeks on the Ravenhorn", paint.gray)],
     [
       run(
         "Each dawn you have time for {season.pits_per_morning} pits. Dig, tap the column until it "
@@ -39,6 +53,25 @@ pub fn text() -> List<Paragraph> {
       run("on a pop up to tap 5 if it's mellow, 6 if it's steep and 7 if it's sheer. "),
       run("A busy day adds one to that, and pays double."),
     ],
+    [],
+    [
+      strong("Closed", paint.red),
+      run(
+        " runs earn nothing, and the owners need {season.break_even_percent}% of the full income. "
+      ),
+      run("A slide on an open run is 1 strike, or 2 if it's 60 cm deep. "),
+      run(
+        "At {season.max_strikes} strikes your career is over, and one slide of 120 cm is enough."
+      ),
+    ],
+    [],
+    [run("O and C open and close every run. The snow is invented, and only for play.", paint.gray)],
+  ]
+  opening + Grain.all.map(grain => legend(grain)) + closing
+}
+
+fn more() -> List<Paragraph> {
+  [
     [
       run("Press "),
       strong("b", paint.gold),
@@ -54,17 +87,5 @@ pub fn text() -> List<Paragraph> {
         "still go. Debris from {slide.debris_depth} cm closes the run that day. If nothing moves, that's no all-clear."
       ),
     ],
-    [
-      strong("Closed", paint.red),
-      run(
-        " runs earn nothing, and the owners need {season.break_even_percent}% of the full income. "
-      ),
-      run("A slide on an open run is 1 strike, or 2 if it's 60 cm deep. "),
-      run(
-        "At {season.max_strikes} strikes your career is over, and one slide of 120 cm is enough."
-      ),
-    ],
-    [run("O and C open and close every run. The snow is invented, and only for play.", paint.gray)],
   ]
-  opening + Grain.all.map(grain => legend(grain)) + closing
 }

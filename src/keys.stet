@@ -14,12 +14,14 @@ pub fn handle(edit state: App) {
 
   match state.overlay {
     none => on_screen(edit state)
-    some(:handbook) => in_handbook(edit state)
+    some(:handbook(_)) => in_handbook(edit state)
     some(:quit_question) => asked_to_quit(edit state)
   }
 }
 
 fn in_handbook(edit state: App) {
+  if ui.is_pressed(:left) { state.overlay = :handbook(:basics) }
+  if ui.is_pressed(:right) { state.overlay = :handbook(:more) }
   if ui.is_pressed(:enter) or ui.is_pressed(:escape) or typed('?') { state.overlay = none }
   if typed('q') { quit(edit state) }
 }
@@ -42,7 +44,7 @@ fn on_screen(edit state: App) {
     :ending => at_ending(edit state)
   }
 
-  if typed('?') { state.overlay = :handbook }
+  if typed('?') { state.overlay = :handbook(:basics) }
   if typed('q') { quit(edit state) }
 }
 
@@ -101,7 +103,11 @@ fn scroll_log(edit state: App) {
 
 // The keys to list at the foot of the screen, each with what it does.
 pub fn hints(state: App) -> List<(Str, Str)> {
-  if state.overlay is some(:handbook) { return [("Enter", "go on patrol"), ("q", "quit")] }
+  if state.overlay is some(:handbook(page)) {
+    turn = if page is :basics { ("→", "next page") } else { ("←", "first page") }
+    return [("Enter", "go on patrol"), turn, ("q", "quit")]
+  }
+
   if state.overlay is some(:quit_question) { return [("y", "quit"), ("n", "stay")] }
 
   match state.screen {

@@ -44,7 +44,7 @@ fn share(state: App) -> Text {
 }
 
 pub fn news(state: App) -> List<Run> {
-  if state.overlay is some(:handbook) { return [] }
+  if state.overlay is some(:handbook(_)) { return [] }
   if state.overlay is some(:quit_question) {
     return [strong("Leave the mountain? The season won't be saved.", paint.gold)]
   }

@@ -30,7 +30,7 @@ fn draw(edit frame: Frame, state: App) {
 }
 
 fn draw_body(edit body: Frame, state: App) {
-  if state.overlay is some(:handbook) { return draw_page(edit body, handbook.text()) }
+  if state.overlay is some(:handbook(page)) { return draw_page(edit body, handbook.text(page)) }
 
   now = state.season
   match state.screen {

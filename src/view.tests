@@ -27,6 +27,7 @@ fn screen_after(typed: Str) -> Text {
 const up = "\x1b[A"
 const down = "\x1b[B"
 const left = "\x1b[D"
+const right = "\x1b[C"
 
 test "the map shows every run's whole name" {
   screen = screen_after("")
@@ -407,7 +408,22 @@ test "no keys break the game, on a screen of any size" (
 
 test "every screen can be drawn in a tiny terminal and in a huge one" {
   var game = Game.new(12, each((0, 0), (1, 1), (20, 4), (29, 5), (40, 12), (300, 90)))
-  for typed in ["?", "\r", "6b", "\r", "\r", "2d", "tttt", down, "\rs", "\r", "\r", "q", "n"] {
+  for typed in [
+    "?",
+    right,
+    "\r",
+    "6b",
+    "\r",
+    "\r",
+    "2d",
+    "tttt",
+    down,
+    "\rs",
+    "\r",
+    "\r",
+    "q",
+    "n",
+  ] {
     _ = game.press(typed)
   }
 
@@ -683,8 +699,27 @@ test "the verdict counts charges and their slides apart, up to the last morning'
 }
 
 test "the handbook explains charges, and all of it fits" {
-  expect screen_after("?").contains("15 a winter, 2 a morning, 1 to a slope")
-  expect paint.height(handbook.text(), page_width) <= 21
+  expect screen_after("?" + right).contains("15 a winter, 2 a morning, 1 to a slope")
+  expect paint.height(handbook.text(each(handbook.Page.all)), page_width) <= 21
+}
+
+test "the arrows turn the handbook's pages, and Enter leaves it from either" {
+  var game = Game.new(quiet_start)
+  dawn = game.press("")
+  first = game.press("?")
+  expect first.contains("page 1 of 2") and first.contains("→ next page")
+  expect game.press(left) == first
+  second = game.press(right)
+  expect second.contains("page 2 of 2") and second.contains("← first page")
+  expect game.press(right) == second and game.press(left) == first
+  expect game.press(right + "\r") == dawn and game.press("?") == first
+}
+
+test "a blank line parts the handbook's paragraphs" {
+  (typed, opening) = each(("?", "A POP is"), ("?", "Closed runs"), ("?" + right, "Press b"))
+  lines = screen_after(typed).lines()
+  row = lines.find_where(line => line.trim().starts_with(opening)) else panic("it should be there")
+  expect lines[row - 1].is_blank()
 }
 
 // The line under the map.
