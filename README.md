@@ -20,8 +20,9 @@ It's laid out for a terminal of 80 by 24 or more, and looks best in true color.
 | `↑` `↓` | Scroll the weather log. In a pit, pick a layer and see the weather that made it. |
 | `o` `c`, `O` `C` | Open or close the run, or all of them. |
 | `s` | Start the lifts, and watch the day. |
+| `w` | On the map, wait for the weather to turn. |
 | Enter | Leave a pit, skip a charge's slide or the day, or carry on. |
-| `?`, `q` | Read the handbook, which has the scoring, or quit. |
+| `?`, `q` | Read the handbook, which has the scoring, or quit. `←` `→` turn its pages. |
 
 ## Charges
 You have 15 a winter, and may fire two a morning, one to a slope. They cost no money and no pit.
@@ -31,6 +32,16 @@ You have 15 a winter, and may fire two a morning, one to a slope. They cost no m
 - A slide of 60 cm or more buries the run in debris, which closes it for that day.
 - The slide takes your pit there with it. A new pit shows what's left, but similar slopes may still
   have the layer that this one lost.
+
+## Waiting
+`w` plays today as you've left it, and then the following days with the runs as they're set, no pits
+and no charges. There's no animation, and there are no evening screens.
+- You land on the map at the first dawn after today whose log entry has rain, 7 cm of snow or more,
+  or a wind over 25. Until your next key, the line under the map sums up the days played.
+- One wait plays at most seven days. If it plays February 14, or ends your career, you go to the
+  verdict instead.
+- Runs can slide while you wait, with the usual strikes. The wait pauses for each slide's report,
+  and Enter carries it on.
 
 ## What's proved
 The numbers are those of the rules in NOTES.md. Each proof covers the calls that return.
@@ -104,5 +115,5 @@ starts only from the verdict. So are indexes and arithmetic.
 
 ## The code
 The rules know nothing of the screen. In src/, `weather` feeds `snow`, which `pit` and `slide` both
-read, and `season` runs the days. `app` is what the player is looking at, `keys` changes it, and
-`view` draws it.
+read, `season` runs the days, and `waiting` plays several in a row. `app` is what the player is
+looking at, `keys` changes it, and `view` draws it.

@@ -4,6 +4,8 @@ import ./paint { Paragraph, run, strong }
 import ./season
 import ./slide
 import ./snow { Grain }
+import ./waiting
+import ./weather
 
 pub type Page = basics | more
 
@@ -22,7 +24,7 @@ fn legend(grain: Grain) -> Paragraph {
 pub fn text(page: Page) -> List<Paragraph> {
   (subtitle, paragraphs) = match page {
     :basics => ("Nine weeks on the Ravenhorn", basics())
-    :more => ("Charges", more())
+    :more => ("Charges and waiting", more())
   }
 
   title: Paragraph = [
@@ -87,5 +89,24 @@ fn more() -> List<Paragraph> {
         "still go. Debris from {slide.debris_depth} cm closes the run that day. If nothing moves, that's no all-clear."
       ),
     ],
+    [],
+    [
+      run("Press "),
+      strong("w", paint.gold),
+      run(" on the map to "),
+      strong("wait", paint.gold),
+      run(". Today plays as you've left it, and so do the next days, with no pits or charges, "),
+      run("until a dawn with rain, {waiting.heavy_snow} cm of snow or more, "),
+      run(
+        "or a wind over {weather.drifting_wind}. One wait plays at most {waiting.max_days} days."
+      ),
+    ],
+    [],
+    [
+      run("A run can still slide on a calm day, with the usual strikes if it's open. "),
+      run("The wait pauses for the report, and Enter carries it on."),
+    ],
+    [],
+    [run("On the map, ↑ and ↓ scroll the weather log.", paint.gray)],
   ]
 }

@@ -703,6 +703,13 @@ test "the handbook explains charges, and all of it fits" {
   expect paint.height(handbook.text(each(handbook.Page.all)), page_width) <= 21
 }
 
+test "the handbook explains waiting, and the log's arrows, which the hints leave out" {
+  page = screen_after("?" + right).words().list().join(" ")
+  expect page.contains("Press w on the map to wait.") and page.contains("at most 7 days")
+  expect page.contains("rain, 7 cm of snow or more, or a wind over 25")
+  expect page.contains("The wait pauses for the report") and page.contains("↑ and ↓ scroll")
+}
+
 test "the arrows turn the handbook's pages, and Enter leaves it from either" {
   var game = Game.new(quiet_start)
   dawn = game.press("")
