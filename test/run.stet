@@ -1,4 +1,4 @@
-// Plays a whole season of the built program, PROGRAM, on a large terminal of its own.
+// Plays two whole seasons of the built program, PROGRAM, on a large terminal of its own.
 import exec
 import net
 import settings
@@ -52,6 +52,15 @@ fn main() {
   terminal.add("\r".repeat(11).bytes)
   wait_for(terminal, edit screen, "can't pay its bills")
   wait_for(terminal, edit screen, "15 fired")
+
+  // The replay is all waiting. Enter reads the reports, and otherwise does nothing.
+  terminal.add("rw".bytes)
+  wait_for(terminal, edit screen, "Icebox at dawn")
+  terminal.add("\r\r".bytes)
+  wait_for(terminal, edit screen, "Waited 1 day. The runs took $16,000, and closures cost $0.")
+  terminal.add(("C" + "w\r".repeat(100)).bytes)
+  wait_for(terminal, edit screen, " 0 fired")
+  wait_for(terminal, edit screen, "63 of 63")
   terminal.add("q".bytes)
 
   // Read to the end, since it can't end while the terminal's buffer is full.
