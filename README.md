@@ -89,11 +89,19 @@ The numbers are those of the rules in NOTES.md. Each proof covers the calls that
 **Reports (6)**
 - Carrying on from the evening goes through each slide's report in turn, and neither the next dawn
   nor the verdict can come before the last. A charge's slide goes on the screen at once, and only
-  its report can follow. What a report looks like is only tested.
+  its report can follow. A wait skips no report either. What a report looks like is only tested.
 - A clue about a pit gives a break only if your taps reached it, and gives one if they reached any on
   that layer. If one came by tap 8, so does the one it gives, and a pop by then is never passed off
   as a crumble or a later pop. Which layers count as the same, and which clues are gathered and
   listed, are only tested.
+
+**Waiting (11, 12)**
+- A wait leaves the whole season, with its snow and its score, exactly as starting the lifts and
+  going on to the next dawn would, a day at a time. So does the rest of a wait after a report.
+- It never passes a dawn after today with rain, 7 cm of snow or more, or a wind over 25.
+- It plays from one to seven days, counting those before a report. It lands on the map only at such
+  a dawn or after the seventh day, and otherwise stops only for a report or the verdict. The summary
+  is only tested.
 
 ## What's only tested
 These are measured over 20 to 300 fixed winters, so a single winter may do worse.
@@ -110,8 +118,8 @@ These are measured over 20 to 300 fixed winters, so a single winter may do worse
 
 The weather generator, the keys and everything that's drawn are only tested too.
 
-It's checked at run time that digging, firing and closing happen only at dawn, and that a new winter
-starts only from the verdict. So are indexes and arithmetic.
+It's checked at run time that digging, firing and closing happen only at dawn, that a wait starts
+only from the map, and a new winter only from the verdict. So are indexes and arithmetic.
 
 ## The code
 The rules know nothing of the screen. In src/, `weather` feeds `snow`, which `pit` and `slide` both

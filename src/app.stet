@@ -35,9 +35,17 @@ pub type App {
   claim (@screen is :map | :pit(_) | :blast(_) | :blast_report) == (@season.phase is :dawn)
   claim if @screen is :report(at) { at < @season.slides.size }
   claim if @screen is :ending { @season.is_over() }
-  // No report is skipped. They come one at a time, and the next dawn or the verdict waits for the
-  // last.
+  claim if @paused_wait is some(wait) { @screen is :report(_) | :ending and wait.days >= 1 }
+  // No report is skipped, however many days pass. An action gets past at most one slide, and only
+  // by putting it on the screen.
   claim every pub method except [replay_winter, next_winter] {
+    slides_reached(@screen, @season)
+      <= slides_reached(old @screen, old @season)
+        + (if @screen is :report(_) | :blast(_) { 1 } else { 0 })
+  }
+  // They come one at a time, and the next dawn or the verdict waits for the last. Only a wait can
+  // leave a day from its dawn.
+  claim every pub method except [replay_winter, next_winter, wait] {
     if @season.day == old @season.day and @screen is not :ending {
       reports_reached(@screen, @season) <= reports_reached(old @screen, old @season) + 1
     } else {
@@ -57,6 +65,12 @@ pub type App {
       @screen is :blast(_)
     }
   }
+  // Nothing carries the player past a dawn whose weather has turned.
+  claim every pub method except [replay_winter, next_winter] {
+    every day in old @season.day + 1..waiting.last_played(@season) + 1 {
+      waiting.is_calm(@season.log()[day])
+    }
+  }
 
 // How many of today's slides have had their report on the screen.
 spec fn reports_reached(screen: Screen, now: Season) -> Int {
@@ -65,6 +79,11 @@ spec fn reports_reached(screen: Screen, now: Season) -> Int {
     :report(at) => at + 1
     :ending => now.slides.size
   }
+}
+
+// The same for the whole season, with the charges' slides.
+spec fn slides_reached(screen: Screen, now: Season) -> Int {
+  now.past_slides.size + now.charge_slides().size + reports_reached(screen, now)
 }
 
 pub fn App.new(seed: Int) -> App { App { season: Season.new(seed) } }
@@ -187,8 +206,21 @@ pub fn App.start_lifts(edit self) {
   (@screen, @log_scroll) = (:day(0), 0)
 }
 
+// Whether this is somewhere that a wait which began on that day may stop.
+spec fn App.has_waited_since(self, first_day: Int) -> Bool {
+  days = waiting.last_played(@season) + 1 - first_day
+  1 <= days <= 7 and match @screen {
+    :map => @paused_wait is none and (days == 7 or not waiting.is_calm(@season.log()[@season.day]))
+    :report(at) => at == 0 and @paused_wait?.days == days
+    :ending => @season.slides.is_empty()
+    else => false
+  }
+}
+
 pub fn App.wait(edit self) {
   require @screen is :map
+  claim waiting.plays_into(old @season, @season) and @selected == old @selected
+  claim @has_waited_since(old @season.day)
 
   @log_scroll = 0
   @play_wait(Wait.new())
@@ -230,9 +262,16 @@ pub fn App.carry_on(edit self) {
   spec reached = reports_reached(old @screen, old @season)
   claim if (old @season).phase is :evening and not (old self).is_playing() {
     if reached < (old @season).slides.size {
-      @screen is :report(at) and at == reached and @season == old @season
+      @screen is :report(at)
+        and at == reached
+        and @season == old @season
+        and @paused_wait == old @paused_wait
     } else if (old @season).is_over() {
-      @screen is :ending
+      @screen is :ending and @season == old @season
+    } else if old @paused_wait is some(wait) {
+      waiting.step(old @season) is some(dawn)
+        and waiting.plays_into(dawn, @season)
+        and @has_waited_since(dawn.day - wait.days)
     } else {
       @screen is :map and @season.day == old @season.day + 1
     }

@@ -11,12 +11,40 @@ fn has_turned(entry: Weather) -> Bool {
   entry.is_rain() or entry.snowfall >= heavy_snow or entry.wind > weather.drifting_wind
 }
 
+// The handbook's weather, written out apart from `has_turned` so that it checks it.
+pub spec fn is_calm(entry: Weather) -> Bool {
+  entry.wind <= 25 and entry.snowfall < 7 and (entry.snowfall == 0 or entry.temperature < 1)
+}
+
+// The last day on which the lifts have run.
+pub spec fn last_played(now: Season) -> Int {
+  if now.phase is :evening { now.day } else { now.day - 1 }
+}
+
+// What `s` makes of a dawn, and Enter of an evening, since a claim can't call a method that edits.
+pub fn step(now: Season) -> Season? {
+  if now.is_over() { return none }
+  var next = copy now
+  if now.phase is :dawn { next.start_lifts() } else { next.sleep() }
+  next
+}
+
+spec fn after_steps(steps: Int, start: Season) -> Season? {
+  if steps <= 0 { start } else { step(try after_steps(steps - 1, start)) }
+}
+
+// Whether playing one day at a time, with no decisions, leads from that dawn to `now`.
+pub spec fn plays_into(dawn: Season, now: Season) -> Bool {
+  after_steps(now.day + last_played(now) + 1 - 2 * dawn.day, dawn) == now
+}
+
 // The days that one wait has played so far.
 pub type Wait {
   pub readonly days: Size = 0,
   pub readonly earned: Int = 0,
   pub readonly forgone: Int = 0,  // What closures cost.
 }
+  claim @days <= 7
 
 pub fn Wait.new() -> Wait { Wait {} }
 
@@ -29,8 +57,34 @@ fn Wait.ends_at(self, dawn: Season) -> Bool {
 // or that ends the season, and can be called again from the next dawn.
 pub fn Wait.play(edit self, edit now: Season) {
   require now.phase is :dawn
+  claim plays_into(old now, now)
+  claim now.day >= (old now).day and @days == old @days + last_played(now) + 1 - (old now).day
+  claim @days >= 1
+
+  // Every dawn that it passes is calm, apart from the one on which the wait began.
+  claim every day in (old now).day..last_played(now) + 1 {
+    is_calm(now.log()[day]) or (day == (old now).day and old @days == 0)
+  }
+
+  // It stops only when it has to.
+  claim if now.phase is :dawn {
+    @days >= 7 or not is_calm(now.log()[now.day])
+  } else {
+    not now.slides.is_empty() or now.is_over()
+  }
+
+  // No day that it leaves behind had a slide, unless the player's own charge set that off.
+  claim now.past_slides.size + now.charge_slides().size
+    == (old now).past_slides.size + (old now).charge_slides().size
+  claim now.charges.size <= (old now).charges.size
 
   while not @ends_at(now) {
+    invariant now.phase is :dawn and plays_into(old now, now)
+    invariant now.day >= (old now).day and @days == old @days + now.day - (old now).day
+    invariant every day in (old now).day..now.day {
+      is_calm(now.log()[day]) or (day == (old now).day and old @days == 0)
+    }
+
     now.start_lifts()
     @days += 1
     @earned += now.earned_today()
