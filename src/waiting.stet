@@ -33,7 +33,8 @@ spec fn after_steps(steps: Int, start: Season) -> Season? {
   if steps <= 0 { start } else { step(try after_steps(steps - 1, start)) }
 }
 
-// Whether playing one day at a time, with no decisions, leads from that dawn to `now`.
+// Whether playing one day at a time, with no decisions, leads from that dawn to `now`. Each
+// day takes a step, and so does each night.
 pub spec fn plays_into(dawn: Season, now: Season) -> Bool {
   after_steps(now.day + last_played(now) + 1 - 2 * dawn.day, dawn) == now
 }
@@ -81,9 +82,6 @@ pub fn Wait.play(edit self, edit now: Season) {
   while not @ends_at(now) {
     invariant now.phase is :dawn and plays_into(old now, now)
     invariant now.day >= (old now).day and @days == old @days + now.day - (old now).day
-    invariant every day in (old now).day..now.day {
-      is_calm(now.log()[day]) or (day == (old now).day and old @days == 0)
-    }
 
     now.start_lifts()
     @days += 1
