@@ -44,18 +44,21 @@ and no charges. There's no animation, and there are no evening screens.
   and Enter carries it on.
 
 ## What's proved
-The numbers are those of the rules in NOTES.md. Each proof covers the calls that return.
+The numbers are those of the rules in NOTES.md. The proofs are about what each action does, and
+don't rule out a crash. Which action a key takes, and everything that's drawn, are only tested.
+A jolt is how hard a day or a charge hits a slope, counted in taps.
 
 **Slides and pits (1, 4)**
-- A day's slide has the same column of snow as that morning's pit there, unless a charge took the
-  pit. The layer that fails is the first that this column pops on, by tap 8. If that pit has popped
-  at all, or was tapped as far as the day's worst jolt, it popped on that layer.
-- Given a day's jolt, a run slides exactly when its column would pop by that tap, and closing it
-  never causes a slide. How the jolt is rolled, and whether a break pops or crumbles, are only tested.
+- A day's slide comes from the same snow as that morning's pit there, unless a charge took the pit.
+  It fails on the first layer to pop, always by tap 8. If you saw that pit pop, or tapped it as far
+  as the day's worst jolt, you saw that layer pop.
+- A jolt sets a run off exactly when its column would pop by that tap. With the same luck, closing
+  a run never causes a slide. That each run gets its jolt every day, the luck in it, and whether a
+  break pops or crumbles, are only tested.
 - "Nothing pops", "Too stubborn" and "too loose to slide" are never said of a run that the day's
   jolt can set off, after any number of taps, and a finished pit on any other run says one of them.
-  "solid" and "loose" on a run's sign are as safe. The proof stops at those words. Drawing them is
-  only tested, and so is when a pit warns about similar slopes.
+  "solid" and "loose" on a run's sign are as safe. All of these hold for that day alone, and not for
+  the later days of a wait. When a pit warns about similar slopes is only tested.
 - A morning never has more than three pits, counting any that a charge took, and you can always dig
   until you have three.
 
@@ -71,12 +74,14 @@ The numbers are those of the rules in NOTES.md. Each proof covers the calls that
 - Each slope starts with what the logged weather left on that slope. Each night takes away what
   slid, on a closed run too, and applies the log's newest entry. Only the night and a charge change
   the snow.
-- A slope gets snow or rain exactly when the log has some, and sugar only under a cold, clear sky.
-  A layer that's dated last night is of a kind that the night's weather makes, and frost or a melt
-  always leaves one. How deep and how strong layers are, and how they age, are only tested.
-- No weather lowers the number of weak sugar layers that span six days or more. Only a slide does.
-- On any day, a slope gets at most a quarter more snow or rain than a similar one, and never melts
-  while that one frosts. Which slopes are similar, and that their pits agree, are only tested.
+- Snow or rain falls on a slope exactly when the log has some, and sugar grows only under a cold,
+  clear sky. A layer that's dated last night is of a kind that the night's weather makes, and frost
+  or a melt always leaves one. Layers' depth and strength, and how they age, are only tested.
+- Only a slide, and no weather, lowers the number of lasting sugar layers: those whose dates span six
+  days or more, and that break within 12 taps once buried. That they can still slide is only tested.
+- On any day, at most a quarter more snow or rain falls on a slope than on a similar one, and one
+  never melts while the other frosts. That's before the wind, which can strip one and load the
+  other. Which slopes are similar, and that their pits agree, are only tested.
 
 **The score (5)**
 - A run stays as it was last set. Digging, tapping, firing, the day and the night never change that.
@@ -89,15 +94,15 @@ The numbers are those of the rules in NOTES.md. Each proof covers the calls that
 **Reports (6)**
 - Carrying on from the evening goes through each slide's report in turn, and neither the next dawn
   nor the verdict can come before the last. A charge's slide goes on the screen at once, and only
-  its report can follow. A wait skips no report either. What a report looks like is only tested.
-- A clue about a pit gives a break only if your taps reached it, and gives one if they reached any on
-  that layer. If one came by tap 8, so does the one it gives, and a pop by then is never passed off
-  as a crumble or a later pop. Which layers count as the same, and which clues are gathered and
-  listed, are only tested.
+  its report can follow. A wait skips no report either.
+- A clue about your pit tells of a break on the failed layer exactly when your taps reached one.
+  It never plays down a warning: a break by tap 8 isn't swapped for one after tap 8, nor a pop by
+  then for a crumble or a later pop. Which layers count as the same, which pits are listed, and the
+  other clues are only tested.
 
 **Waiting (11, 12)**
 - A wait leaves the whole season, with its snow and its score, exactly as starting the lifts and
-  going on to the next dawn would, a day at a time. So does the rest of a wait after a report.
+  going on to the next dawn would, a day at a time. That holds after a pause for a report too.
 - It never passes a dawn after today with rain, 7 cm of snow or more, or a wind over 25.
 - It plays from one to seven days, counting those before a report. It lands on the map only at such
   a dawn or after the seventh day, and otherwise stops only for a report or the verdict. The summary
@@ -116,7 +121,7 @@ These are measured over 20 to 300 fixed winters, so a single winter may do worse
   charges, and more than one that aims by three days' load, at any of four thresholds. Opening
   everything ends a career with either aim.
 
-The weather generator, the keys and everything that's drawn are only tested too.
+The weather generator is only tested too.
 
 It's checked at run time that digging, firing and closing happen only at dawn, that a wait starts
 only from the map, and a new winter only from the verdict. So are indexes and arithmetic.
