@@ -827,6 +827,24 @@ test "a wait pauses for each slide's report, and then goes on to where it would 
   expect game.press("").contains("Dec 19  6/63") and not game.press("").contains("Waited")
 }
 
+test "a day with a slide is a wait's last, and its reports lead to the next dawn" {
+  (seed, typed, slid_on, slopes, dawn, strikes, days, took, cost) = each(
+    (57, "w", "Dec 14", "Larch Glades,Solarium", "Dec 15", "XXX--", "1 day", "$17,000", "$0"),
+    (90, "w", "Dec 15", "Icebox", "Dec 16", "X----", "2 days", "$38,000", "$0"),
+    (87, "Cw", "Dec 15", "Cornice Bowl", "Dec 16", "-----", "2 days", "$0", "$40,000"),
+  )
+  var game = Game.new(seed)
+  var screen = game.press(typed)
+  for slope in slopes.split(',') {
+    expect screen.lines()[0].contains(slid_on) and screen.contains("{slope} at dawn")
+    screen = game.press("\r")
+  }
+
+  header = screen.lines()[0]
+  expect header.contains(dawn) and header.contains("pits left 3") and header.ends_with(strikes)
+  expect news(screen) == "Waited {days}. The runs took {took}, and closures cost {cost}."
+}
+
 test "a wait reports a slide on a closed run too" {
   var game = Game.new(8)
   report = game.press("Cw")
