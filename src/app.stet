@@ -65,6 +65,13 @@ pub type App {
       @screen is :blast(_)
     }
   }
+  // After a day with a slide, the player gets the next dawn to decide. An action runs the lifts
+  // only if they were deciding, and none of the days that it leaves behind had a slide of its own.
+  claim every pub method except [replay_winter, next_winter] {
+    if waiting.last_played(@season) > waiting.last_played(old @season) {
+      old @screen is :map | :pit(_) and earlier_slides(@season) == earlier_slides(old @season)
+    }
+  }
   // Nothing carries the player past a dawn whose weather has turned.
   claim every pub method except [replay_winter, next_winter] {
     every day in old @season.day + 1..waiting.last_played(@season) + 1 {
@@ -81,9 +88,12 @@ spec fn reports_reached(screen: Screen, now: Season) -> Int {
   }
 }
 
-// The same for the whole season, with the charges' slides.
+// How many slides came before today's lifts started, counting the charges'.
+spec fn earlier_slides(now: Season) -> Int { now.past_slides.size + now.charge_slides().size }
+
+// How many of the whole season's slides have been on the screen.
 spec fn slides_reached(screen: Screen, now: Season) -> Int {
-  now.past_slides.size + now.charge_slides().size + reports_reached(screen, now)
+  earlier_slides(now) + reports_reached(screen, now)
 }
 
 pub fn App.new(seed: Int) -> App { App { season: Season.new(seed) } }
