@@ -1,7 +1,7 @@
 # Notes
 
 ## Open questions
-- What should a slide do to a wait? The ticket says that a wait shows no evening screens and needs no more keys, but rule 6 says that every slide is shown, and the ticket doesn't name it. So rule 6 is kept: a wait pauses for each slide's report, on a closed run too, and Enter carries it on to where the ticket says it lands. Should it end at the next dawn instead, so that runs can be closed?
+None.
 
 ## Rules that must always hold
 1. A slide breaks on a layer that a pit on that slope would have shown me that morning.
@@ -16,6 +16,7 @@
 10. Over many winters, charges aimed by pits earn more than none, and more than charges aimed by the weather alone. Opening everything still ends a career, in at least 99 winters of 100.
 11. A wait leaves the snow and the score exactly as playing those days one at a time would, with the same luck.
 12. A wait never carries me past a dawn whose log entry has rain, 7 cm of snow or more, or a wind over 25.
+13. After a day with a slide, I get the next dawn to decide, unless the season is over.
 
 ## Other rules
 - There are no saved games.
@@ -45,7 +46,6 @@
 - A charge's slide is an earlier slide for every slide after it, including the same morning's second charge. The report on a day's slide says what that morning's charge on its slope did.
 - The verdict counts the charges and their slides apart from the other slides.
 - A wait plays today as it was left, whatever today's weather, and then up to six more days with no pits and no charges.
-- A wait pauses on a day with slides, for their reports alone, and goes on after the last. Its seven days and its summary count from where `w` was pressed.
 - A wait that plays February 14, or brings the fifth strike, goes to the verdict after that day's reports, with no summary.
 - A wait's summary adds up what each evening would have said, so debris counts as a closure, and an open run that slid counts in neither sum.
 - The handbook opens at its first page, and Enter leaves it from either.

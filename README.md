@@ -40,8 +40,9 @@ and no charges. There's no animation, and there are no evening screens.
   or a wind over 25. Until your next key, the line under the map sums up the days played.
 - One wait plays at most seven days. If it plays February 14, or ends your career, you go to the
   verdict instead.
-- Runs can slide while you wait, with the usual strikes. The wait pauses for each slide's report,
-  and Enter carries it on.
+- Runs can slide while you wait, with the usual strikes. A day with a slide, on a closed run too, is
+  the wait's last. After its reports you land on the map at the next dawn, with the summary, or at
+  the verdict. A charge's slide from before you pressed `w` doesn't count.
 
 ## What's proved
 The numbers are those of the rules in NOTES.md. The proofs are about what each action does, and
@@ -100,13 +101,14 @@ A jolt is how hard a day or a charge hits a slope, counted in taps.
   then for a crumble or a later pop. Which layers count as the same, which pits are listed, and the
   other clues are only tested.
 
-**Waiting (11, 12)**
+**Waiting (11, 12, 13)**
 - A wait leaves the whole season, with its snow and its score, exactly as starting the lifts and
-  going on to the next dawn would, a day at a time. That holds after a pause for a report too.
+  going on to the next dawn would, a day at a time. So does the night after its reports.
 - It never passes a dawn after today with rain, 7 cm of snow or more, or a wind over 25.
-- It plays from one to seven days, counting those before a report. It lands on the map only at such
-  a dawn or after the seventh day, and otherwise stops only for a report or the verdict. The summary
-  is only tested.
+- It plays from one to seven days, and stops only at such a dawn, after the seventh day, or for a
+  report or the verdict. The summary is only tested.
+- No action plays another day after one with a slide. Carrying on from that day's last report leads
+  to the map at the next dawn, or to the verdict if the season is over.
 
 ## What's only tested
 These are measured over 20 to 300 fixed winters, so a single winter may do worse.

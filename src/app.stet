@@ -28,14 +28,14 @@ pub type App {
   pub readonly screen: Screen = :map,
   pub overlay: Overlay? = none,
   pub readonly notice: Text = "",  // What the last key did, or why it seemed to do nothing.
-  log_scroll: Size = 0,            // How many days back the weather log starts.
-  paused_wait: Wait? = none,       // It goes on after today's reports.
+  log_scroll: Size = 0,  // How many days back the weather log starts.
+  ended_wait: Wait? = none,  // Today's slides ended it, and it's summed up after their reports.
 }
   // Decisions are offered only at dawn.
   claim (@screen is :map | :pit(_) | :blast(_) | :blast_report) == (@season.phase is :dawn)
   claim if @screen is :report(at) { at < @season.slides.size }
   claim if @screen is :ending { @season.is_over() }
-  claim if @paused_wait is some(wait) { @screen is :report(_) | :ending and wait.days >= 1 }
+  claim if @ended_wait is some(wait) { @screen is :report(_) | :ending and wait.days >= 1 }
   // No report is skipped, however many days pass. An action gets past at most one slide, and only
   // by putting it on the screen.
   claim every pub method except [replay_winter, next_winter] {
@@ -220,33 +220,33 @@ pub fn App.start_lifts(edit self) {
 spec fn App.has_waited_since(self, first_day: Int) -> Bool {
   days = waiting.last_played(@season) + 1 - first_day
   1 <= days <= 7 and match @screen {
-    :map => @paused_wait is none and (days == 7 or not waiting.is_calm(@season.log()[@season.day]))
-    :report(at) => at == 0 and @paused_wait?.days == days
+    :map => @ended_wait is none and (days == 7 or not waiting.is_calm(@season.log()[@season.day]))
+    :report(at) => at == 0 and @ended_wait?.days == days
     :ending => @season.slides.is_empty()
     else => false
   }
 }
 
+// A wait skips every screen but a slide's report, which nothing may skip.
 pub fn App.wait(edit self) {
   require @screen is :map
   claim waiting.plays_into(old @season, @season) and @selected == old @selected
   claim @has_waited_since(old @season.day)
 
   @log_scroll = 0
-  @play_wait(Wait.new())
-}
-
-// A wait skips every screen but a slide's report, which nothing may skip.
-fn App.play_wait(edit self, take wait: Wait) {
-  wait.play(edit @season)
+  wait = waiting.play(edit @season)
   if @season.phase is :dawn {
-    @notice = "Waited {wait.days.with_noun("day", "days")}. "
-      + "The runs took {dollars(wait.earned)}, and closures cost {dollars(wait.forgone)}."
+    @notice = summary(wait)
   } else if @season.slides.is_empty() {
     @screen = :ending
   } else {
-    (@screen, @paused_wait) = (:report(0), wait)
+    (@screen, @ended_wait) = (:report(0), wait)
   }
+}
+
+fn summary(wait: Wait) -> Text {
+  "Waited {wait.days.with_noun("day", "days")}. "
+    + "The runs took {dollars(wait.earned)}, and closures cost {dollars(wait.forgone)}."
 }
 
 pub fn App.is_playing(self) -> Bool { @screen is :day(tick) and tick < playback.last_tick }
@@ -266,8 +266,8 @@ pub fn App.time(self) -> Tick? {
   if @season.phase is :evening { playback.last_tick } else { none }
 }
 
-// Skips to the evening, or goes on from there through the slides' reports to the next dawn, where
-// a paused wait goes on. A charge's slide goes on to its report, and from there to the same dawn.
+// Skips to the evening, or goes on from there through the slides' reports to the next dawn. A
+// charge's slide goes on to its report, and from there to the same dawn.
 pub fn App.carry_on(edit self) {
   spec reached = reports_reached(old @screen, old @season)
   claim if (old @season).phase is :evening and not (old self).is_playing() {
@@ -275,15 +275,13 @@ pub fn App.carry_on(edit self) {
       @screen is :report(at)
         and at == reached
         and @season == old @season
-        and @paused_wait == old @paused_wait
+        and @ended_wait == old @ended_wait
     } else if (old @season).is_over() {
       @screen is :ending and @season == old @season
-    } else if old @paused_wait is some(wait) {
-      waiting.step(old @season) is some(dawn)
-        and waiting.plays_into(dawn, @season)
-        and @has_waited_since(dawn.day - wait.days)
     } else {
-      @screen is :map and @season.day == old @season.day + 1
+      @screen is :map
+        and @season.day == old @season.day + 1
+        and waiting.step(old @season) == @season
     }
   }
 
@@ -307,7 +305,7 @@ fn App.report_from(edit self, at: Size) {
   } else {
     @season.sleep()
     @screen = :map
-    if @paused_wait.take() is some(wait) { @play_wait(wait) }
+    if @ended_wait.take() is some(wait) { @notice = summary(wait) }
   }
 }
 

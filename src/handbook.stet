@@ -104,7 +104,8 @@ fn more() -> List<Paragraph> {
     [],
     [
       run("A run can still slide on a calm day, with the usual strikes if it's open. "),
-      run("The wait pauses for the report, and Enter carries it on."),
+      run("A day with a slide, on a closed run too, is the wait's last. "),
+      run("After its reports you get the next dawn, unless the season is over."),
     ],
     [],
     [run("On the map, ↑ and ↓ scroll the weather log.", paint.gray)],

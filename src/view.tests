@@ -707,7 +707,8 @@ test "the handbook explains waiting, and the log's arrows, which the hints leave
   page = screen_after("?" + right).words().list().join(" ")
   expect page.contains("Press w on the map to wait.") and page.contains("at most 7 days")
   expect page.contains("rain, 7 cm of snow or more, or a wind over 25")
-  expect page.contains("The wait pauses for the report") and page.contains("↑ and ↓ scroll")
+  expect page.contains("A day with a slide, on a closed run too, is the wait's last.")
+  expect page.contains("↑ and ↓ scroll")
 }
 
 test "the arrows turn the handbook's pages, and Enter leaves it from either" {
@@ -808,23 +809,22 @@ test "the key hints name the wait, on the map alone" {
   expect not screen_after("d").contains("w wait")
 }
 
-test "a wait pauses for each slide's report, and then goes on to where it would have landed" {
+test "a wait's report stays until Enter, and its summary comes only once" {
   var game = Game.new(0)
   first = game.press("w")
   expect first.contains("Mon Dec 14") and first.contains("Larch Glades at dawn")
   expect first.contains("The layer that failed") and first.contains("The clues")
   expect game.press("w") == first and game.wait(50) == first
 
-  second = game.press("\r")
-  expect second.contains("Tue Dec 15") and second.contains("Raven Chute at dawn")
   dawn = game.press("\r")
-  expect dawn.contains("Dec 18  5/63  pits left 3") and dawn.contains("strikes XX---")
-  expect news(dawn) == "Waited 4 days. The runs took $75,000, and closures cost $0."
+  expect dawn.contains("Dec 15  2/63  pits left 3") and dawn.contains("strikes X----")
+  expect news(dawn) == "Waited 1 day. The runs took $18,000, and closures cost $0."
+  expect game.wait(50) == dawn
 
   // That wait is over, so the next day is played by itself.
   _ = game.press("Cs")
   game.wait_until_dawn()
-  expect game.press("").contains("Dec 19  6/63") and not game.press("").contains("Waited")
+  expect game.press("").contains("Dec 16  3/63") and not game.press("").contains("Waited")
 }
 
 test "a day with a slide is a wait's last, and its reports lead to the next dawn" {
@@ -851,20 +851,14 @@ test "a wait reports a slide on a closed run too" {
   expect report.contains("Cornice Bowl at dawn") and report.contains("nobody under it")
 }
 
-test "a pause doesn't give a wait more than its seven days" {
-  var game = Game.new(30)
-  expect game.press("w").contains("Icebox at dawn")
-  expect news(game.press("\r")) == "Waited 7 days. The runs took $178,000, and closures cost $0."
-}
-
-test "a wait that ends the career shows every report, and then the verdict" {
+test "a wait that ends the career shows its report, and then the verdict" {
   var game = Game.new(57)
-  for (typed, slope) in [("w", "Larch Glades"), ("\r", "Solarium"), ("\r", "Sunrise Face")] {
-    expect game.press(typed).contains("{slope} at dawn")
-  }
+  expect game.press("w\r\r").contains("strikes XXX--")
+  expect game.press("w").contains("Sunrise Face at dawn")
 
   verdict = game.press("\r")
   expect verdict.contains("Your career is over") and verdict.contains("2 of 63")
+  expect not verdict.contains("Waited")
   _ = game.press("rCs")
   game.wait_until_dawn()
   expect game.press("").contains("Dec 15  2/63")
@@ -891,6 +885,7 @@ fn App.wait_by_hand(edit self) -> (List<Slide>, Text) {
     reported.append(@read_reports())
     days += 1
     if @screen is :ending { return (reported, "") }
+    if not reported.is_empty() { break }
 
     entry = @season.log()[@season.day]
     is_rain = entry.snowfall > 0 and entry.temperature >= 1

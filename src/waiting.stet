@@ -39,7 +39,7 @@ pub spec fn plays_into(dawn: Season, now: Season) -> Bool {
   after_steps(now.day + last_played(now) + 1 - 2 * dawn.day, dawn) == now
 }
 
-// The days that one wait has played so far.
+// The days that one wait played.
 pub type Wait {
   pub readonly days: Size = 0,
   pub readonly earned: Int = 0,
@@ -47,29 +47,20 @@ pub type Wait {
 }
   claim @days <= 7
 
-pub fn Wait.new() -> Wait { Wait {} }
-
-// The weather on the first morning doesn't count, since the player has seen it.
-fn Wait.ends_at(self, dawn: Season) -> Bool {
-  @days >= max_days or (@days > 0 and has_turned(dawn.log()[dawn.day]))
-}
-
-// Plays on to the dawn that ends the wait. It stops short on an evening that has slides to report,
-// or that ends the season, and can be called again from the next dawn.
-pub fn Wait.play(edit self, edit now: Season) {
+// Plays on to the dawn that ends the wait, or to the first evening that has slides to report or
+// that ends the season.
+pub fn play(edit now: Season) -> Wait {
   require now.phase is :dawn
   claim plays_into(old now, now)
-  claim now.day >= (old now).day and @days == old @days + last_played(now) + 1 - (old now).day
-  claim @days >= 1
+  claim now.day >= (old now).day and result.days == last_played(now) + 1 - (old now).day
+  claim result.days >= 1
 
-  // Every dawn that it passes is calm, apart from the one on which the wait began.
-  claim every day in (old now).day..last_played(now) + 1 {
-    is_calm(now.log()[day]) or (day == (old now).day and old @days == 0)
-  }
+  // Every dawn that it passes is calm, apart from the first, whose weather the player has seen.
+  claim every day in (old now).day + 1..last_played(now) + 1 { is_calm(now.log()[day]) }
 
   // It stops only when it has to.
   claim if now.phase is :dawn {
-    @days >= 7 or not is_calm(now.log()[now.day])
+    result.days >= 7 or not is_calm(now.log()[now.day])
   } else {
     not now.slides.is_empty() or now.is_over()
   }
@@ -79,15 +70,17 @@ pub fn Wait.play(edit self, edit now: Season) {
     == (old now).past_slides.size + (old now).charge_slides().size
   claim now.charges.size <= (old now).charges.size
 
-  while not @ends_at(now) {
+  var wait = Wait {}
+  loop {
     invariant now.phase is :dawn and plays_into(old now, now)
-    invariant now.day >= (old now).day and @days == old @days + now.day - (old now).day
+    invariant now.day >= (old now).day and wait.days == now.day - (old now).day and wait.days < 7
 
     now.start_lifts()
-    @days += 1
-    @earned += now.earned_today()
-    @forgone += now.forgone_today()
-    if not now.slides.is_empty() or now.is_over() { return }
+    wait.days += 1
+    wait.earned += now.earned_today()
+    wait.forgone += now.forgone_today()
+    if not now.slides.is_empty() or now.is_over() { return wait }
     now.sleep()
+    if wait.days == max_days or has_turned(now.log()[now.day]) { return wait }
   }
 }

@@ -15,28 +15,28 @@ test "a wait ends at the first dawn whose weather has turned, or after seven day
     (107, "Dec 15", 1, 20_000),
     (93, "Dec 21", 7, 180_000),
   )
-  var now = Season.new(seed), wait = Wait.new()
-  wait.play(edit now)
+  var now = Season.new(seed)
+  wait = play(edit now)
   expect now.phase is :dawn and calendar.date(now.day) == date
   expect wait == Wait { days, earned, forgone: 0 }
 }
 
 test "a wait stops short on the evening of a slide, whether or not its run was open" {
-  var now = Season.new(8), wait = Wait.new()
+  var now = Season.new(8)
   now.set_open(:cornice_bowl, each(true, false))
-  wait.play(edit now)
+  wait = play(edit now)
   expect now.phase is :evening and now.slide_on(:cornice_bowl) is not none and wait.days == 1
 }
 
 test "a wait stops short on the season's last evening" {
-  var now = Season.new(232), wait = Wait.new()
+  var now = Season.new(232)
   for slope in Slope.all { now.set_open(slope, false) }
   while calendar.date(now.day) != "Feb 12" {
     now.start_lifts()
     now.sleep()
   }
 
-  wait.play(edit now)
+  wait = play(edit now)
   expect now.is_over() and now.slides.is_empty()
   expect wait == Wait { days: 3, earned: 0, forgone: 100_000 }
 }
