@@ -2,6 +2,7 @@
 import sockets { FakeSignals }
 import system { FakeEnv, FakeLog, FakeStdin, FakeStdout }
 import unix { FakeTerminal }
+import extra/tui { Run, Style }
 
 with Env = FakeEnv.new(),
   Log = FakeLog.new(),
@@ -40,4 +41,39 @@ test "it says so if there's no terminal" {
 test "a seed that isn't a number is refused" {
   Env.arguments = ["snowy"]
   expect main() == 2
+}
+
+// Plays winter 12 on a terminal with 16 colors, and returns the rows that the keys leave on it.
+fn rows_in_16_colors(typed: Str) -> List<List<Run>> {
+  run_as_written()
+  Env.vars["TERM"] = each("xterm", "linux", "screen")
+  Env.arguments = ["12"]
+  Stdin.after(1s, "\r{typed}")
+  Stdin.after(2s, "q")
+  expect main() == 0
+
+  var pane = tui.Pane.new(80, 24, 0)
+  (before_leaving, _) = Stdout.out.cut_bytes("\x1b[?1049l")
+  _ = pane.push(before_leaving)
+  pane.frame(0).runs()
+}
+
+fn style_of(runs: [Run], words: Str) -> Style {
+  runs.first_where(run => run.text.contains(words))?.style else panic("{words} should be shown")
+}
+
+test "in 16 colors, the header, a pit and the log have their gray words in gray on black" {
+  runs = rows_in_16_colors("2d" + "t".repeat(12)).flat_map(row => row)
+  for words in ["1/63", "100%, need 60%  strikes -----", "56", "Dec 5-10", "crumbles", "Dec 9 "] {
+    expect style_of(runs, words) == Style { color: :white, background: :black }
+  }
+}
+
+test "in 16 colors, nothing on the map has a red ground but a closed run's crosses" {
+  runs = rows_in_16_colors("4c").flat_map(row => row)
+  on_red = runs.filter(run => run.style.background is :red | :numbered(9))
+  expect not on_red.is_empty()
+  for run in on_red {
+    expect run.text.replace("×", "") == "" and run.style.color == :numbered(15)
+  }
 }
