@@ -3,6 +3,7 @@ import ./calendar
 import ./mountain { Slope }
 import ./playback
 import ./slide { Slide }
+import ./terminals { Model }
 
 type Game { state: App, session: ui.Session }
 
@@ -10,10 +11,14 @@ fn Game.new(seed: Int, size: (Int, Int) = (80, 24)) -> Game {
   Game { state: App.new(seed), session: ui.Session.new(size) }
 }
 
+fn Game.frame(edit self) -> Frame {
+  @session.render((edit provider) => with ui.View = edit provider { show(edit @state) })
+}
+
 // Types the keys, and returns the text on the screen.
 fn Game.press(edit self, typed: Str) -> Text {
   @session.send_keys(typed)
-  @session.render((edit provider) => with ui.View = edit provider { show(edit @state) }).text()
+  @frame().text()
 }
 
 // Nothing slides on this winter's opening day.
@@ -932,5 +937,58 @@ test "from any morning, each wait matches playing its days one at a time" (
     expect state.read_reports() == reported and state.notice == summary
     expect state.season == by_hand.season and state.screen == by_hand.screen
     expect state.selected == dug
+  }
+}
+
+test "on every screen and terminal, each word is easy to read and no snow has a run's color" {
+  set_time_limit(120s)
+  model = each(Model.all)
+  var game = Game.new(12)
+  for (typed, ticks, shows) in [
+    ("?", 0, "page 1"),
+    (right, 0, "page 2"),
+    ("\r4c", 0, "CLOSED"),
+    ("2dtttttttttttt", 0, "crumbles"),
+    ("7dttb", 0, "Nothing moved"),
+    ("3b", 3, "Cornice Bowl lets go!"),
+    ("\r", 0, "Your charge brought down"),
+    ("\rdtttttttttttt", 0, "Similar slopes"),
+    ("\rC2o8o", 0, "DEBRIS"),
+    ("s", 0, "9:00"),
+    ("", 6, "10:00"),
+    ("", 6, "11:00"),
+    ("", 6, "12:00"),
+    ("", 6, "13:00"),
+    ("", 6, "14:00"),
+    ("", 6, "!2 Icebox"),
+    ("", 6, "16:00"),
+    ("\r", 0, "The layer that failed"),
+    ("q", 0, "won't be saved"),
+  ] {
+    _ = game.press(typed)
+    expect game.wait(ticks).contains(shows)
+    expect model.faults(game.frame()) == []
+  }
+
+  _ = game.press("n\r\r\rO")
+  expect game.play_out().contains("Your career is over")
+  expect model.faults(game.frame()) == []
+}
+
+test "no keys lead to a word that's hard to read, or to snow with a run's color" (
+  seed: Int,
+  morning: Morning,
+  choices: Keystrokes,
+  model: Model,
+) {
+  set_time_limit(120s)
+  var game = Game.new(seed)
+  game.wait_until(calendar.date(morning))
+  _ = game.press("")
+  for choice in choices {
+    events = game.session.active_events()
+    game.session.send_event(events[choice % events.size])
+    expect model.faults(game.frame()) == []
+    if game.session.has_quit() { break }
   }
 }
