@@ -17,6 +17,7 @@ None.
 11. A wait leaves the snow and the score exactly as playing those days one at a time would, with the same luck.
 12. A wait never carries me past a dawn whose log entry has rain, 7 cm of snow or more, or a wind over 25.
 13. After a day with a slide, I get the next dawn to decide, unless the season is over.
+14. I can read every word, in 16 colors, 256 or true color.
 
 ## Other rules
 - There are no saved games.
@@ -50,4 +51,5 @@ None.
 - A wait's summary adds up what each evening would have said, so debris counts as a closure, and an open run that slid counts in neither sum.
 - The handbook opens at its first page, and Enter leaves it from either.
 - Quitting asks first only once the lifts have run, and before the verdict.
+- Snow never takes the red of a closed run or the green of an open one. In 16 colors it's drawn in grays.
 - A terminal smaller than 80 by 24 still plays, with some of the screen cut off.

@@ -9,7 +9,8 @@ before anyone is on it. The snow model is invented, and only for play.
     tmp/main        # a new winter
     tmp/main 12     # winter 12, which has the same weather every time
 
-It's laid out for a terminal of 80 by 24 or more, and looks best in true color.
+It's laid out for a terminal of 80 by 24 or more. It looks best in true color, and also plays in
+256 colors, in 16, or with NO_COLOR.
 
 | Key | What it does |
 |-|-|
@@ -123,7 +124,8 @@ These are measured over 20 to 300 fixed winters, so a single winter may do worse
   charges, and more than one that aims by three days' load, at any of four thresholds. Opening
   everything ends a career with either aim.
 
-The weather generator is only tested too.
+The weather generator is only tested too, and so are the colors. Every word has a contrast of at
+least 4.5 to 1 in true color and in xterm's 256 and 16 colors, and 4 to 1 in the Linux console's.
 
 It's checked at run time that digging, firing and closing happen only at dawn, that a wait starts
 only from the map, and a new winter only from the verdict. So are indexes and arithmetic.
@@ -131,4 +133,5 @@ only from the map, and a new winter only from the verdict. So are indexes and ar
 ## The code
 The rules know nothing of the screen. In src/, `weather` feeds `snow`, which `pit` and `slide` both
 read, `season` runs the days, and `waiting` plays several in a row. `app` is what the player is
-looking at, `keys` changes it, and `view` draws it.
+looking at, `keys` changes it, and `view` draws it. `sixteen_colors` adapts that picture to a
+terminal that has no more.

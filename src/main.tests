@@ -43,8 +43,8 @@ test "a seed that isn't a number is refused" {
   expect main() == 2
 }
 
-// Plays winter 12 on a terminal with 16 colors, and returns the rows that the keys leave on it.
-fn rows_in_16_colors(typed: Str) -> List<List<Run>> {
+// Plays winter 12 on a terminal with 16 colors, and returns what the keys leave on it.
+fn shown_in_16_colors(typed: Str) -> List<Run> {
   run_as_written()
   Env.vars["TERM"] = each("xterm", "linux", "screen")
   Env.arguments = ["12"]
@@ -55,7 +55,7 @@ fn rows_in_16_colors(typed: Str) -> List<List<Run>> {
   var pane = tui.Pane.new(80, 24, 0)
   (before_leaving, _) = Stdout.out.cut_bytes("\x1b[?1049l")
   _ = pane.push(before_leaving)
-  pane.frame(0).runs()
+  pane.frame(0).runs().flat_map(row => row)
 }
 
 fn style_of(runs: [Run], words: Str) -> Style {
@@ -63,17 +63,27 @@ fn style_of(runs: [Run], words: Str) -> Style {
 }
 
 test "in 16 colors, the header, a pit and the log have their gray words in gray on black" {
-  runs = rows_in_16_colors("2d" + "t".repeat(12)).flat_map(row => row)
+  runs = shown_in_16_colors("2d" + "t".repeat(12))
   for words in ["1/63", "100%, need 60%  strikes -----", "56", "Dec 5-10", "crumbles", "Dec 9 "] {
     expect style_of(runs, words) == Style { color: :white, background: :black }
   }
 }
 
 test "in 16 colors, nothing on the map has a red ground but a closed run's crosses" {
-  runs = rows_in_16_colors("4c").flat_map(row => row)
+  runs = shown_in_16_colors("4c")
   on_red = runs.filter(run => run.style.background is :red | :numbered(9))
   expect not on_red.is_empty()
   for run in on_red {
     expect run.text.replace("×", "") == "" and run.style.color == :numbered(15)
+  }
+}
+
+test "in 16 colors, an open run is green, and the snow and the bars have no hue at all" {
+  runs = shown_in_16_colors("")
+  expect style_of(runs, "·").background == :numbered(10)
+  for run in runs {
+    if run.text.is_blank() {
+      expect run.style.background is :black | :white | :numbered(8 | 15)
+    }
   }
 }

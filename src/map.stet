@@ -49,8 +49,8 @@ fn mark(edit frame: Frame, at: Point, glyph: Str, style: Style) {
   frame.put(x, y, glyph, style)
 }
 
-const open_piste = paint.bold(:rgb(0, 118, 54), :rgb(176, 240, 198))
-const closed_piste = paint.bold(:rgb(255, 220, 214), :rgb(176, 52, 60))
+const open_piste = paint.bold(:rgb(0, 118, 54), :rgb(162, 244, 190))
+const closed_piste = paint.bold(:rgb(255, 220, 214), :rgb(176, 44, 46))
 const debris = paint.ink(:rgb(70, 76, 100), :rgb(226, 230, 240))
 const cloud = paint.ink(:rgb(190, 200, 220), :rgb(255, 255, 255))
 

@@ -2,7 +2,7 @@
 import extra/tui { Color, Frame, Run, Style }
 
 pub const night: Color = :rgb(16, 20, 34)
-pub const panel: Color = :rgb(34, 42, 66)
+pub const panel: Color = :rgb(30, 37, 61)
 pub const white: Color = :rgb(232, 236, 244)
 pub const gray: Color = :rgb(146, 156, 180)
 pub const gold: Color = :rgb(255, 214, 102)

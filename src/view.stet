@@ -1,4 +1,5 @@
 // Lays out the screen: a header, a body, a line of news and a line of keys.
+import colors { ColorSupport }
 import extra/term_ui as ui
 import extra/tui { Frame, Run }
 import ./app { App }
@@ -9,12 +10,16 @@ import ./map
 import ./paint { Paragraph, run, strong }
 import ./pit_page
 import ./report_page
+import ./sixteen_colors
 import ./status
 import ./weather_log
 
-pub fn show(edit state: App) {
+pub fn show(edit state: App, palette: ColorSupport) {
   keys.handle(edit state)
-  ui.canvas((edit frame) => draw(edit frame, state))
+  ui.canvas((edit frame) => {
+    draw(edit frame, state)
+    if palette is :ansi16 { sixteen_colors.adapt(edit frame) }
+  })
 }
 
 fn draw(edit frame: Frame, state: App) {

@@ -5,14 +5,14 @@ import ./playback
 import ./slide { Slide }
 import ./terminals { Model }
 
-type Game { state: App, session: ui.Session }
+type Game { state: App, session: ui.Session, palette: ColorSupport }
 
-fn Game.new(seed: Int, size: (Int, Int) = (80, 24)) -> Game {
-  Game { state: App.new(seed), session: ui.Session.new(size) }
+fn Game.new(seed: Int, size: (Int, Int) = (80, 24), palette: ColorSupport = :true_color) -> Game {
+  Game { state: App.new(seed), session: ui.Session.new(size), palette }
 }
 
 fn Game.frame(edit self) -> Frame {
-  @session.render((edit provider) => with ui.View = edit provider { show(edit @state) })
+  @session.render((edit provider) => with ui.View = edit provider { show(edit @state, @palette) })
 }
 
 // Types the keys, and returns the text on the screen.
@@ -412,7 +412,8 @@ test "no keys break the game, on a screen of any size" (
 }
 
 test "every screen can be drawn in a tiny terminal and in a huge one" {
-  var game = Game.new(12, each((0, 0), (1, 1), (20, 4), (29, 5), (40, 12), (300, 90)))
+  size = each((0, 0), (1, 1), (20, 4), (29, 5), (40, 12), (300, 90))
+  var game = Game.new(12, size), in_16_colors = Game.new(12, size, :ansi16)
   for typed in [
     "?",
     right,
@@ -429,7 +430,7 @@ test "every screen can be drawn in a tiny terminal and in a huge one" {
     "q",
     "n",
   ] {
-    _ = game.press(typed)
+    expect game.press(typed) == in_16_colors.press(typed)
   }
 
   _ = game.play_out()
@@ -943,7 +944,7 @@ test "from any morning, each wait matches playing its days one at a time" (
 test "on every screen and terminal, each word is easy to read and no snow has a run's color" {
   set_time_limit(120s)
   model = each(Model.all)
-  var game = Game.new(12)
+  var game = Game.new(12, palette: model.palette)
   for (typed, ticks, shows) in [
     ("?", 0, "page 1"),
     (right, 0, "page 2"),
@@ -982,7 +983,7 @@ test "no keys lead to a word that's hard to read, or to snow with a run's color"
   model: Model,
 ) {
   set_time_limit(120s)
-  var game = Game.new(seed)
+  var game = Game.new(seed, palette: model.palette)
   game.wait_until(calendar.date(morning))
   _ = game.press("")
   for choice in choices {
