@@ -457,6 +457,21 @@ test "a charge's slide plays on the map, and then come its report and the same d
     .contains("No more slides today. The runs took $2,000, and closures cost $18,000.")
 }
 
+test "one Enter brings a charge's report, early or late, and it takes another to leave it" {
+  delay = each(1000, 2100, 2150, 10_000)
+  var game = Game.new(12)
+  _ = game.press("2b")
+  _ = game.wait((delay - 1) / 100)
+
+  // If a tick is due now, it comes together with the key, as it does after a stall.
+  game.session.advance(Duration.from_ms((delay - 1) % 100 + 1))
+  report = game.press("\r")
+  expect report.contains("The sugar grown by frost on Dec 5-10.") and report.contains("56 cm")
+  expect game.wait(50) == report
+  dawn = game.press("\r")
+  expect dawn.contains("Mon Dec 14  1/63  pits left 3") and dawn.contains("s start")
+}
+
 test "Enter skips a charge's slide but not its report, and no other key gets past either" {
   var game = Game.new(12)
   expect game.press("2b" + "6bdtCs").contains("Icebox lets go!")
