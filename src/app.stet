@@ -65,6 +65,13 @@ pub type App {
       @screen is :blast(_)
     }
   }
+  // Only Enter or `w` brings a report, and only Enter leaves one. If time could do either, a key
+  // that was meant for one screen could land on the next.
+  claim every pub method except [carry_on, wait] {
+    if is_report(@screen) or is_report(old @screen) {
+      @screen == old @screen and @season == old @season
+    }
+  }
   // After a day with a slide, the player gets the next dawn to decide. An action runs the lifts
   // only if they were deciding, and none of the days that it leaves behind had a slide of its own.
   claim every pub method except [replay_winter, next_winter] {
@@ -78,6 +85,8 @@ pub type App {
       waiting.is_calm(@season.log()[day])
     }
   }
+
+spec fn is_report(screen: Screen) -> Bool { screen is :report(_) | :blast_report }
 
 // How many of today's slides have had their report on the screen.
 spec fn reports_reached(screen: Screen, now: Season) -> Int {
@@ -285,6 +294,7 @@ pub fn App.carry_on(edit self) {
     }
   }
 
+  claim if old @screen is :blast(_) { @screen is :blast_report }
   claim if old @screen is :blast_report { @screen is :map and @season == old @season }
 
   match @screen {
