@@ -18,6 +18,7 @@ None.
 12. A wait never carries me past a dawn whose log entry has rain, 7 cm of snow or more, or a wind over 25.
 13. After a day with a slide, I get the next dawn to decide, unless the season is over.
 14. I can read every word, in 16 colors, 256 or true color.
+15. A slide's report stays on the screen until I press a key to leave it, however I time the key that brought it.
 
 ## Other rules
 - There are no saved games.
@@ -38,7 +39,7 @@ None.
 - Layers on two slopes count as the same if they're of one kind and their dates overlap. If a pit broke on several that count, a report gives the first to pop by tap 8, or else the first to break.
 - A charge is fired at dawn, and costs no money and no pit. It's spent even if nothing moves, which is no all-clear. A refusal says why, and spends nothing.
 - A pit's all-clear is about the day's jolt. A charge still brings down a POP 6 that's "too stubborn" for mellow Owl Woods.
-- A charge's slide plays on the map, and its report follows by itself or on Enter. Then it's the same dawn, on the map. A charge that moves nothing leaves the player where they were.
+- A charge that moves nothing leaves the player where they were.
 - The day's usual jolt, with the same luck, falls on the snow that a charge left.
 - A charge's slide of 60 cm or more buries the run in debris. It counts as closed that day, for the jolt, the takings and the verdict's closures. Opening or closing it sets how it will be the next dawn.
 - Until the next dawn, a slope's sign says that it was fired on, and whether it slid.

@@ -29,6 +29,8 @@ It's laid out for a terminal of 80 by 24 or more. It looks best in true color, a
 You have 15 a winter, and may fire two a morning, one to a slope. They cost no money and no pit.
 - A charge is a jolt of exactly 6 taps. If the column pops by then, the slope slides at once, and
   it's never a strike. If nothing moves, the charge is still spent, and that's no all-clear.
+- The slide plays, and then lies still on the map. One Enter, early or late, brings its report, and
+  another takes you back to the map, at the same dawn.
 - The day's jolt falls on what's left, so a deeper layer can still slide.
 - A slide of 60 cm or more buries the run in debris, which closes it for that day.
 - The slide takes your pit there with it. A new pit shows what's left, but similar slopes may still
@@ -93,10 +95,11 @@ A jolt is how hard a day or a charge hits a slope, counted in taps.
 - Only five strikes end a season early, and the verdict is dismissal exactly when there are five or
   more. Otherwise it goes by 60%, 70% and 80% of the full income.
 
-**Reports (6)**
+**Reports (6, 15)**
 - Carrying on from the evening goes through each slide's report in turn, and neither the next dawn
   nor the verdict can come before the last. A charge's slide goes on the screen at once, and only
   its report can follow. A wait skips no report either.
+- Only carrying on or a wait brings a report, and only carrying on leaves one. Time does neither.
 - A clue about your pit tells of a break on the failed layer exactly when your taps reached one.
   It never plays down a warning: a break by tap 8 isn't swapped for one after tap 8, nor a pop by
   then for a crumble or a later pop. Which layers count as the same, which pits are listed, and the

@@ -260,13 +260,13 @@ fn summary(wait: Wait) -> Text {
 
 pub fn App.is_playing(self) -> Bool { @screen is :day(tick) and tick < playback.last_tick }
 
-pub fn App.is_animated(self) -> Bool { @is_playing() or @screen is :blast(_) }
+pub fn App.is_animated(self) -> Bool {
+  @is_playing() or (@screen is :blast(tick) and tick < playback.last_blast_tick)
+}
 
 pub fn App.tick(edit self) {
   if @screen is :day(tick) and tick < playback.last_tick { @screen = :day(tick + 1) }
-  if @screen is :blast(tick) {
-    @screen = if tick < playback.last_blast_tick { :blast(tick + 1) } else { :blast_report }
-  }
+  if @screen is :blast(tick) and tick < playback.last_blast_tick { @screen = :blast(tick + 1) }
 }
 
 // How much of the day has been seen. It's none at dawn.

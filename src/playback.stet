@@ -28,8 +28,8 @@ pub fn slide_progress(now: Season, slope: Slope, tick: Tick) -> F64? {
   progress_after(tick - start_of(slid))
 }
 
-// A charge's slide starts at once, and then lies still for a moment before its report.
-pub const last_blast_tick = 20
+// A charge's slide starts at once, and lies still from this tick on.
+pub const last_blast_tick = slide_ticks - 1
 
 pub fn latest_slide(now: Season, tick: Tick) -> Slide? {
   now.slides.filter(slid => start_of(slid) <= tick).max_by(slid => start_of(slid))

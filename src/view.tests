@@ -437,15 +437,17 @@ test "every screen can be drawn in a tiny terminal and in a huge one" {
   expect game.state.season.is_career_over()
 }
 
-test "a charge's slide plays on the map, and then come its report and the same dawn" {
+test "a charge's slide plays and lies still, and Enter brings its report and then the same dawn" {
   var game = Game.new(12)
   screen = game.press("C2ob")
   expect screen.contains("Icebox lets go!")
     and screen.contains("░")
     and screen.contains("Enter skip")
-  expect game.wait(playback.last_blast_tick).contains("Icebox lets go!")
+  still = game.wait(playback.last_blast_tick)
+  expect still.contains("Icebox lets go!") and still.contains("Enter carry on")
+  expect still.contains("▒") and not still.contains("░") and game.wait(100) == still
 
-  report = game.wait(1)
+  report = game.press("\r")
   expect report.contains("The sugar grown by frost on Dec 5-10.") and report.contains("56 cm")
   expect report.contains("Your charge brought down a small slide. It leaves no debris on the run.")
   expect game.wait(50) == report
@@ -458,7 +460,7 @@ test "a charge's slide plays on the map, and then come its report and the same d
 }
 
 test "one Enter brings a charge's report, early or late, and it takes another to leave it" {
-  delay = each(1000, 2100, 2150, 10_000)
+  delay = each(1, playback.last_blast_tick * 100, 1000, 2100, 2150, 10_000)
   var game = Game.new(12)
   _ = game.press("2b")
   _ = game.wait((delay - 1) / 100)

@@ -30,9 +30,11 @@ fn main() {
   terminal.add("\r2dtttt".bytes)
   wait_for(terminal, edit screen, "POP 4 on sugar")
 
-  // A charge's slide plays in real time, and its report follows with no key.
+  // A charge's slide plays in real time, and then waits for Enter.
   terminal.add("\r6b".bytes)
   wait_for(terminal, edit screen, "Solarium lets go!")
+  wait_for(terminal, edit screen, "Enter carry on")
+  terminal.add("\r".bytes)
   wait_for(terminal, edit screen, "Your charge brought down a small slide.")
 
   // So does the first day, with the dangerous run left open.
