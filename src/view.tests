@@ -667,6 +667,19 @@ test "a charge's report gives the pit that it took as a clue" {
   expect not report.contains("It slid") and not report.contains("would have shown")
 }
 
+test "a report keeps the morning's own pit, when three of yesterday's warned" {
+  var game = Game.new(3)
+  _ = game.press("1{whole_pit}3{whole_pit}9{whole_pit}")
+  game.wait_until("Dec 15")
+  expect report_text(game.press("2dttb\r")).ends_with(
+    "• Your Raven Chute pit on Dec 14 broke on this layer: POP 4. "
+      + "• Your Cornice Bowl pit on Dec 14 broke on this layer: POP 3. "
+      + "• Your Icebox pit today, before the charge, had this layer, but you stopped at 2 taps."
+  )
+  expect game.press("").contains("A pit here would have shown POP 5.")
+  expect not game.press("").contains("Your Owl Woods")
+}
+
 test "a charge's slide is a clue to a slide on another slope that day" {
   var game = Game.new(8)
   expect report_text(game.press("C1ob\r")).contains("had 59 cm on top")
