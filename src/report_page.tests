@@ -127,6 +127,42 @@ test "no pit that warned is left out for one that didn't" (taps: BreakTaps, pops
   expect warnings + others == List.filled_by(taps.size, at => at < 3)
 }
 
+data OtherPit { slope: Slope, days_ago: DaysAgo, has_warned: Bool, is_gone: Bool }
+type DaysAgo = Int where 0 <= it <= 2
+type OtherPits = List<OtherPit> where it.size <= 9
+
+fn pit_clue(slope: Slope, day: Int, has_warned: Bool, is_gone: Bool) -> PitClue {
+  PitClue {
+    dug: Pit { slope, day, column: column_of([]), is_gone },
+    finding: if has_warned { :broke(Break { layer: 1, tap: 4, pops: true }) } else { :held(1) },
+  }
+}
+
+// A morning has at most two pits on a slope. `standing` and `gone` say whether each one warned.
+test "the morning's own pits are always listed, and the best of the others fill what's left" (
+  standing: Bool?,
+  gone: Bool?,
+  others: OtherPits,
+) {
+  var own = List<PitClue>()
+  if standing is some(has_warned) { own.push(pit_clue(:icebox, 21, has_warned, false)) }
+  if gone is some(has_warned) { own.push(pit_clue(:icebox, 21, has_warned, true)) }
+  pits = own
+    + others
+      .filter(other => other.slope != :icebox or other.days_ago > 0)
+      .sorted_by(other => other.days_ago)
+      .map(other => pit_clue(other.slope, 21 - other.days_ago, other.has_warned, other.is_gone))
+
+  var kept =
+    pits.filter(each => each.finding is :broke(_)) + pits.filter(each => each.finding is :held(_))
+  for at in reverse 0..kept.size {
+    if kept.size > 3 and not own.has(kept[at]) { kept.remove(at) }
+  }
+
+  expect lines(Clues { ..no_clues, pits }).filter(line => line.starts_with("Your "))
+    == kept.map(each => words(pit_story(each, slide_on(:sugar))))
+}
+
 test "the report says what a charge did, and which pits are from before one" {
   gone = Pit { slope: :icebox, day: 20, column: column_of([]), is_gone: true }
   fired = slide.fire(:icebox, 21, slide_on(:crust).column)
