@@ -39,10 +39,7 @@ fn clue_list(found: Clues, slid: Slide) -> List<Paragraph> {
   var lines: List<Paragraph> = [[run(load_story(found))]]
   if found.charge is some(fired) { lines.push(charge_story(fired)) }
 
-  was_seen = found.pits.any(clue => {
-    clue.dug.slope == slid.slope and clue.dug.day == slid.day and clue.finding is :broke(_)
-  })
-
+  was_seen = found.pits.any(clue => is_own(clue, slid) and clue.finding is :broke(_))
   if not was_seen {
     lines.push([run("A pit here would have shown "), column.break_tag(slid.failure), run(".")])
   }
@@ -57,9 +54,28 @@ fn clue_list(found: Clues, slid: Slide) -> List<Paragraph> {
     ])
   }
 
-  // There isn't room for every pit, so those that warned go first.
-  pits = found.pits.sorted_by(clue => not clue.has_warned())
-  lines + pits.first_items(max_pit_clues).map(clue => pit_story(clue, slid))
+  lines + pits_to_list(found.pits, slid).map(clue => pit_story(clue, slid))
+}
+
+// Whether the pit was dug on the slide's own slope that morning, before or after a charge.
+fn is_own(clue: PitClue, slid: Slide) -> Bool {
+  clue.dug.slope == slid.slope and clue.dug.day == slid.day
+}
+
+// There isn't room for every pit, so those that warned go first. The slide's own always get a
+// place.
+fn pits_to_list(pits: [PitClue], slid: Slide) -> List<PitClue> {
+  var chosen = List<PitClue>(), room = max_pit_clues - pits.count(clue => is_own(clue, slid))
+  for clue in pits.sorted_by(each => not each.has_warned()) {
+    if is_own(clue, slid) {
+      chosen.push(clue)
+    } else if room > 0 {
+      chosen.push(clue)
+      room -= 1
+    }
+  }
+
+  chosen
 }
 
 table origin(grain: Grain) -> Str {

@@ -199,7 +199,7 @@ test "the longest report fits 80 by 24" {
     :broke(Break { layer: 1, tap: 12, pops: false }),
   )
   gone = PitClue {
-    dug: Pit { slope: :cornice_bowl, day: 60, column: pack, is_gone: true },
+    dug: Pit { slope: :cornice_bowl, day: each(60, 62), column: pack, is_gone: true },
     finding,
   }
 
