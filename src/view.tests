@@ -718,6 +718,21 @@ test "a deeper layer can slide after a charge, with its own report and strikes" 
     == slid.snow_left().weathered(now.day, now.log()[now.day].on(:raven_chute))
 }
 
+test "a slide above a charge's debris isn't credited to the player, however the run is set" {
+  var game = Game.new(624)
+  _ = game.press("Cs")
+  expect news(game.wait(playback.last_tick - 1)) == "Raven Chute lets go, behind your closure."
+  expect news(game.press("\r\r")).ends_with("and nobody under it. Good call.")
+
+  game.wait_until_dawn()
+  expect game.press("8{each("o", "c")}b\r\rs").contains("DEBRIS")
+  expect news(game.wait(playback.last_tick - 1)) == "Gale Ridge lets go again, above the debris."
+  screen = game.press("\r\r")
+  expect report_text(screen).contains("The crust left by sun or rain on Nov 26.")
+  expect news(screen) == "A small slide, on a run that debris had closed."
+  expect screen.contains("Dec 15") and screen.contains("strikes -----")
+}
+
 test "the verdict counts charges and their slides apart, up to the last morning's" {
   // In this winter, one of each morning's two charges brings its slope down.
   var game = Game.new(9)
