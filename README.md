@@ -32,7 +32,8 @@ You have 15 a winter, and may fire two a morning, one to a slope. They cost no m
 - The slide plays, and then lies still on the map. One Enter, early or late, brings its report, and
   another takes you back to the map, at the same dawn.
 - The day's jolt falls on what's left, so a deeper layer can still slide.
-- A slide of 60 cm or more buries the run in debris, which closes it for that day.
+- A slide of 60 cm or more buries the run in debris, which closes it for that day. If it slides
+  again, that's no strike, and no "Good call" either, however you had set it.
 - The slide takes your pit there with it. A new pit shows what's left, but similar slopes may still
   have the layer that this one lost.
 

@@ -149,7 +149,7 @@ fn pit_story(clue: PitClue, slid: Slide) -> Paragraph {
 }
 
 // The line under the report.
-pub fn outcome(slid: Slide) -> List<Run> {
+pub fn outcome(now: Season, slid: Slide) -> List<Run> {
   size = slid.severity()
   if slid.is_from_charge {
     after = if slid.leaves_debris {
@@ -159,6 +159,10 @@ pub fn outcome(slid: Slide) -> List<Run> {
     }
 
     return [strong("Your charge brought down a {size.title} slide. {after}", paint.green)]
+  }
+
+  if now.has_debris(slid.slope) {
+    return [strong("A {size.title} slide, on a run that debris had closed.")]
   }
 
   if not slid.was_open {

@@ -54,9 +54,9 @@ pub fn news(state: App) -> List<Run> {
     :map => slope_facts(state.season, state.selected)
     :pit(_) => pit_page.reading(state.season, state.pit())
     :blast(_) => [strong("The charge goes off, and {state.blast().slope.title} lets go!")]
-    :blast_report => report_page.outcome(state.blast())
+    :blast_report => report_page.outcome(state.season, state.blast())
     :day(tick) => if state.is_playing() { radio(state.season, tick) } else { evening(state.season) }
-    :report(at) => report_page.outcome(state.season.slides[at])
+    :report(at) => report_page.outcome(state.season, state.season.slides[at])
     :ending => []
   }
 }
@@ -98,6 +98,10 @@ fn radio(now: Season, tick: Tick) -> List<Run> {
 
   if slid.was_open {
     return [strong("AVALANCHE on {slid.slope.title}, and it's open!", paint.red)]
+  }
+
+  if now.has_debris(slid.slope) {
+    return [strong("{slid.slope.title} lets go again, above the debris.")]
   }
 
   [strong("{slid.slope.title} lets go, behind your closure.")]
