@@ -35,7 +35,7 @@ None.
 - A slide on an open run is 1 strike, 2 from 60 cm deep, and 5 from 120 cm. Five end the career, and strikes never expire.
 - The verdict on February 14 goes by the share of the full income: under 60% is bankruptcy, then kept on, a fine season from 70% and a legend from 80%. The targets are the same in every winter, so some winters may be unwinnable. Bankruptcy isn't losing the job (rule 5).
 - Slopes are alike if they face within 45 degrees and lie within 400 m in height. A pit only shifts the odds on them.
-- A report lists up to three pits from the last three mornings, on that slope or one like it. Those that broke on the failed layer by tap 8 come first, and then the rest, each newest first. That morning's pits on the slope itself, before or after a charge, always have a place, and the others fill what's left in that order.
+- A report lists up to three pits from the last three mornings, on that slope or one like it. Those that broke on the failed layer by tap 8 come first, and then the rest, each newest first. That morning's pits on the slope itself, before or after a charge, always have a place in that order, and the first of the others fill what's left.
 - Layers on two slopes count as the same if they're of one kind and their dates overlap. If a pit broke on several that count, a report gives the first to pop by tap 8, or else the first to break.
 - A charge is fired at dawn, and costs no money and no pit. It's spent even if nothing moves, which is no all-clear. A refusal says why, and spends nothing.
 - A pit's all-clear is about the day's jolt. A charge still brings down a POP 6 that's "too stubborn" for mellow Owl Woods.

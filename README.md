@@ -48,6 +48,11 @@ and no charges. There's no animation, and there are no evening screens.
   the wait's last. After its reports you land on the map at the next dawn, with the summary, or at
   the verdict. A charge's slide from before you pressed `w` doesn't count.
 
+## Reports
+After each slide, a report shows the layer that failed and the clues that you had. It stays until
+you press Enter, and is read only once. It lists up to three of your recent pits, and that morning's
+on the slope itself are always among them.
+
 ## What's proved
 The numbers are those of the rules in NOTES.md. The proofs are about what each action does, and
 don't rule out a crash. Which action a key takes, and everything that's drawn, are only tested.

@@ -90,6 +90,8 @@ fn more() -> List<Paragraph> {
       ),
     ],
     [],
+    [run("A charge's slide stays on the map until Enter brings its report.")],
+    [],
     [
       run("Press "),
       strong("w", paint.gold),

@@ -751,6 +751,7 @@ test "the verdict counts charges and their slides apart, up to the last morning'
 
 test "the handbook explains charges, and all of it fits" {
   expect screen_after("?" + right).contains("15 a winter, 2 a morning, 1 to a slope")
+  expect screen_after("?" + right).contains("stays on the map until Enter brings its report")
   expect paint.height(handbook.text(each(handbook.Page.all)), page_width) <= 21
 }
 
