@@ -101,7 +101,7 @@ A jolt is how hard a day or a charge hits a slope, counted in taps.
 - Only five strikes end a season early, and the verdict is dismissal exactly when there are five or
   more. Otherwise it goes by 60%, 70% and 80% of the full income.
 
-**Reports (6, 15)**
+**Reports (6)**
 - Carrying on from the evening goes through each slide's report in turn, and neither the next dawn
   nor the verdict can come before the last. A charge's slide goes on the screen at once, and only
   its report can follow. A wait skips no report either.
@@ -111,7 +111,7 @@ A jolt is how hard a day or a charge hits a slope, counted in taps.
   then for a crumble or a later pop. Which layers count as the same, which pits are listed, and the
   other clues are only tested.
 
-**Waiting (11, 12, 13)**
+**Waiting (10, 11, 12)**
 - A wait leaves the whole season, with its snow and its score, exactly as starting the lifts and
   going on to the next dawn would, a day at a time. So does the night after its reports.
 - It never passes a dawn after today with rain, 7 cm of snow or more, or a wind over 25.
