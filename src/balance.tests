@@ -4,6 +4,7 @@ import ./column
 import ./mountain { Slope }
 import ./paint
 import ./pit { Pit }
+import ./samples { close_every_run, dig_and_tap }
 import ./season { Season }
 import ./slide
 import ./snow { Layer }
@@ -18,11 +19,6 @@ const rounds: List<List<Slope>> = [
   [:raven_chute, :sunrise_face, :last_light],
   [:icebox, :sunrise_face, :gale_ridge],
 ]
-
-fn dig_and_tap(edit now: Season, slope: Slope) {
-  expect now.dig(slope)
-  for _ in 0..pit.max_taps { now.tap(slope) }
-}
 
 fn pop_tap(dug: Pit) -> Int { dug.first_pop()?.tap else pit.max_taps + 1 }
 
@@ -110,7 +106,7 @@ test "it's the pits that pay, and not just closing runs now and then" {
 // Returns a finished pit on every slope, for each morning of a season in which nothing opens.
 fn survey(seed: Int) -> List<List<Pit>> {
   var now = Season.new(seed), mornings = List<List<Pit>>()
-  for slope in Slope.all { now.set_open(slope, false) }
+  close_every_run(edit now)
   loop {
     mornings.push(Slope.all.map(slope => {
       var spare = copy now

@@ -1,20 +1,15 @@
 import ./mountain { Slope }
-import ./samples { column_of }
+import ./samples { close_every_run, column_of, dig_and_tap }
 import ./snow { Snowpack }
 
 // This winter opens just after a windy storm, and its December sugar is touchy.
 const stormy_start = 12
 
-fn dig(edit now: Season, slope: Slope, taps: Int) {
-  expect now.dig(slope)
-  for _ in 0..taps { now.tap(slope) }
-}
-
 test "the clues are the recent load, and the pits on that slope and on those like it" {
   var now = Season.new(stormy_start)
-  dig(edit now, :cornice_bowl, 12)
-  dig(edit now, :solarium, 12)
-  dig(edit now, :icebox, 2)
+  dig_and_tap(edit now, :cornice_bowl, 12)
+  dig_and_tap(edit now, :solarium, 12)
+  dig_and_tap(edit now, :icebox, 2)
   now.start_lifts()
   slid = now.slide_on(:icebox) else panic("it should slide")
   clues = gather(now, slid)
@@ -43,7 +38,7 @@ test "every clue was there to be seen before the slide" (seed: Int, first: Slope
   var now = Season.new(seed)
   loop {
     slope = Slope.all[(Int(first) + now.day * 4) % 9]
-    dig(edit now, slope, 12)
+    dig_and_tap(edit now, slope, 12)
     now.start_lifts()
     for slid in now.slides {
       clues = gather(now, slid)
@@ -63,11 +58,11 @@ test "every clue was there to be seen before the slide" (seed: Int, first: Slope
 
 test "no clue is left out" (seed: Int, first: Slope) {
   var now = Season.new(seed), dug = List<(Int, Slope)>(), earlier = List<Slide>()
-  for slope in Slope.all { now.set_open(slope, false) }
+  close_every_run(edit now)
   loop {
     for step in [0, 1, 5] {
       slope = Slope.all[(Int(first) + now.day * 2 + step) % 9]
-      dig(edit now, slope, now.day % 13)
+      dig_and_tap(edit now, slope, now.day % 13)
       dug.push((now.day, slope))
     }
 
@@ -128,9 +123,9 @@ test "a charge's slide is an earlier slide for those after it, and not for itsel
 
 test "a pit that's gone is still a clue, after the one that replaced it" {
   var now = Season.new(84)
-  dig(edit now, :raven_chute, 1)
+  dig_and_tap(edit now, :raven_chute, 1)
   expect now.fire(:raven_chute) is none
-  dig(edit now, :raven_chute, 12)
+  dig_and_tap(edit now, :raven_chute, 12)
   now.start_lifts()
   slid = now.slide_on(:raven_chute) else panic("it should slide")
   clues = gather(now, slid)

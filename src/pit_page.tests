@@ -1,4 +1,4 @@
-import ./samples { column_of }
+import ./samples { close_every_run, column_of, words }
 
 test "a pop is judged by its margin, and by the size of the slide it would make" {
   expect meaning(-1, 200) == "Too stubborn to slide here today."
@@ -7,12 +7,10 @@ test "a pop is judged by its margin, and by the size of the slide it would make"
   expect meaning(4, 30) == "Expect a small slide."
 }
 
-fn words(now: Season, dug: Pit) -> Text { reading(now, dug).map(part => part.text).join("") }
-
 // Returns a winter's first morning that is busy, or its first that isn't.
 fn morning(is_busy: Bool) -> Season {
   var now = Season.new(4)
-  for slope in Slope.all { now.set_open(slope, false) }
+  close_every_run(edit now)
   while now.is_busy() != is_busy {
     now.start_lifts()
     now.sleep()
@@ -29,7 +27,7 @@ test "the line says that a run is safe only once the taps have shown it" {
   for pop in 1..=13 {
     column = column_of([(:sugar, 5, pop), (:wind_slab, 30, 13)])
     for taps in 0..=12 {
-      line = words(now, Pit { slope, day: now.day, column, taps })
+      line = words(reading(now, Pit { slope, day: now.day, column, taps }))
       if taps < pop {
         expect line
           == if taps == 12 {
@@ -50,12 +48,12 @@ test "an early crumble gives no all-clear while a dangerous pop may still come" 
   now = morning(false)
   loose = column_of([(:sugar, 5, 2), (:powder, 30, 13)])
   for taps in 2..8 {
-    expect words(now, Pit { slope: :icebox, day: now.day, column: loose, taps })
+    expect words(reading(now, Pit { slope: :icebox, day: now.day, column: loose, taps }))
       .ends_with("Keep tapping.")
   }
 
   for taps in 8..=12 {
-    expect words(now, Pit { slope: :icebox, day: now.day, column: loose, taps })
+    expect words(reading(now, Pit { slope: :icebox, day: now.day, column: loose, taps }))
       .starts_with("Weak, but too loose to slide today.")
   }
 }
@@ -70,7 +68,7 @@ test "a pop that no day could set off doesn't hide the warning about similar slo
   layers = column_of([(:crust, 1, pop), (:settled, 40, 13), (:sugar, 5, 2), (:powder, 30, 13)])
   for taps in pop..=12 {
     dug = Pit { slope: :icebox, day: now.day, column: layers, taps }
-    expect column.pit_tag(dug).text == tag and words(now, dug).contains(says)
+    expect column.pit_tag(dug).text == tag and words(reading(now, dug)).contains(says)
   }
 }
 
@@ -89,7 +87,7 @@ test "from tap 8 on, a pit warns about similar slopes exactly when it's weak and
       for taps in 8..=12 {
         dug = Pit { slope: :icebox, day: now.day, column: layers, taps }
         expect (column.pit_tag(dug).text == "loose") == is_loose
-        expect words(now, dug).contains("A similar slope may have a slab.") == is_loose
+        expect words(reading(now, dug)).contains("A similar slope may have a slab.") == is_loose
       }
     }
   }

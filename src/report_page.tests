@@ -1,7 +1,7 @@
 import ./clues { Finding }
 import ./mountain { Slope }
 import ./pit { Break }
-import ./samples { column_of }
+import ./samples { column_of, words }
 import ./slide
 import ./weather { SlopeWeather, Surface }
 
@@ -11,10 +11,8 @@ fn slide_on(grain: Grain) -> Slide {
   slide.release(:icebox, 21, column, :ordinary, 3) else panic("it should slide")
 }
 
-fn words(line: Paragraph) -> Text { line.map(part => part.text).join("") }
-
-fn clue(slope: Slope, day: Int, finding: Finding) -> PitClue {
-  PitClue { dug: Pit { slope, day, column: column_of([]) }, finding }
+fn clue(slope: Slope, day: Int, finding: Finding, is_gone: Bool = false) -> PitClue {
+  PitClue { dug: Pit { slope, day, column: column_of([]), is_gone }, finding }
 }
 
 const no_clues = Clues { snow: 0, rain: 0, was_wind_loaded: false, pits: [], earlier_slide: none }
@@ -131,11 +129,8 @@ data OtherPit { slope: Slope, days_ago: DaysAgo, has_warned: Bool, is_gone: Bool
 type DaysAgo = Int where 0 <= it <= 2
 type OtherPits = List<OtherPit> where it.size <= 9
 
-fn pit_clue(slope: Slope, day: Int, has_warned: Bool, is_gone: Bool) -> PitClue {
-  PitClue {
-    dug: Pit { slope, day, column: column_of([]), is_gone },
-    finding: if has_warned { :broke(Break { layer: 1, tap: 4, pops: true }) } else { :held(1) },
-  }
+fn finding_of(has_warned: Bool) -> Finding {
+  if has_warned { :broke(Break { layer: 1, tap: 4, pops: true }) } else { :held(1) }
 }
 
 // A morning has at most two pits on a slope. `standing` and `gone` say whether each one warned.
@@ -145,13 +140,18 @@ test "the morning's own pits are always listed, and the best of the others fill 
   others: OtherPits,
 ) {
   var own = List<PitClue>()
-  if standing is some(has_warned) { own.push(pit_clue(:icebox, 21, has_warned, false)) }
-  if gone is some(has_warned) { own.push(pit_clue(:icebox, 21, has_warned, true)) }
+  if standing is some(has_warned) { own.push(clue(:icebox, 21, finding_of(has_warned))) }
+  if gone is some(has_warned) {
+    own.push(clue(:icebox, 21, finding_of(has_warned), is_gone: true))
+  }
+
   pits = own
     + others
       .filter(other => other.slope != :icebox or other.days_ago > 0)
       .sorted_by(other => other.days_ago)
-      .map(other => pit_clue(other.slope, 21 - other.days_ago, other.has_warned, other.is_gone))
+      .map(
+        other => clue(other.slope, 21 - other.days_ago, finding_of(other.has_warned), other.is_gone)
+      )
 
   var kept =
     pits.filter(each => each.finding is :broke(_)) + pits.filter(each => each.finding is :held(_))
@@ -164,13 +164,12 @@ test "the morning's own pits are always listed, and the best of the others fill 
 }
 
 test "the report says what a charge did, and which pits are from before one" {
-  gone = Pit { slope: :icebox, day: 20, column: column_of([]), is_gone: true }
   fired = slide.fire(:icebox, 21, slide_on(:crust).column)
   found = Clues {
     ..no_clues,
     charge: fired,
     earlier_slide: fired.slid,
-    pits: [PitClue { dug: gone, finding: :absent }],
+    pits: [clue(:icebox, 20, :absent, is_gone: true)],
   }
 
   expect lines(found)[1..] == [

@@ -1,4 +1,8 @@
-// Snow for the tests to share.
+// Snow, and a few small helpers, for the tests to share.
+import extra/tui { Run }
+import ./mountain { Slope }
+import ./pit
+import ./season { Season }
 import ./snow { Grain, Layer, Snowpack }
 
 // Builds a column from the ground up. Each layer is its grain, its depth and the tap that breaks
@@ -12,3 +16,15 @@ pub fn column_of(layers: [(Grain, Int, Int)]) -> Snowpack {
 
   column
 }
+
+pub fn dig_and_tap(edit now: Season, slope: Slope, taps: Int = pit.max_taps) {
+  expect now.dig(slope)
+  for _ in 0..taps { now.tap(slope) }
+}
+
+pub fn close_every_run(edit now: Season) {
+  for slope in Slope.all { now.set_open(slope, false) }
+}
+
+// What a line says, without its colors.
+pub fn words(line: [Run]) -> Text { line.map(part => part.text).join("") }

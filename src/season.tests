@@ -1,4 +1,4 @@
-import ./samples { column_of }
+import ./samples { close_every_run, column_of }
 
 test "the log stops at this morning" {
   season = Season.new(1)
@@ -19,10 +19,6 @@ test "a tap goes to that slope's pit, if it has one" {
   season.tap(:solarium)
   season.tap(:gale_ridge)
   expect season.pits.map(dug => dug.taps) == [0, 1]
-}
-
-fn Season.set_all(edit self, is_open: Bool) {
-  for slope in Slope.all { @set_open(slope, is_open) }
 }
 
 // Opening day, with solid snow everywhere but Icebox, which has this much slab on rotten sugar.
@@ -93,7 +89,7 @@ test "every morning's pit is what the log and the slides left on its slope" (
     expect season.dig(slope) and season.pits[0].column == expected
 
     // The run is open whenever a slide wouldn't end the season.
-    season.set_all(false)
+    close_every_run(edit season)
     season.set_open(slope, season.strikes < 3 and expected.depth() < 120)
     season.start_lifts()
     if season.is_over() { break }
@@ -142,7 +138,7 @@ test "a crowd is one tap harder on a run, a closure is one easier, and bad luck 
 
 test "a mountain that never opens reaches February with no strikes and no income" (seed: Int) {
   var season = Season.new(seed)
-  season.set_all(false)
+  close_every_run(edit season)
   season.start_lifts()
   while not season.is_over() {
     season.sleep()
@@ -186,7 +182,7 @@ test "a charge's slide takes the pit, which still counts, and a new one shows wh
 
 test "charges run out for a slope, for the morning and for the season" {
   var season = Season.new(12)
-  season.set_all(false)
+  close_every_run(edit season)
   for _ in 0..7 {
     expect season.charges_left_today() == 2
     expect season.fire(:icebox) is none and season.fire(:icebox) == :already_fired

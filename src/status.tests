@@ -1,6 +1,6 @@
-type Closer = nobody | player | debris | player_and_debris
+import ./samples { words }
 
-fn words(line: [Run]) -> Text { line.map(part => part.text).join("") }
+type Closer = nobody | player | debris | player_and_debris
 
 // Runs the day from this dawn, and checks what's said of each slide. Returns who had closed its
 // run.

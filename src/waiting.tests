@@ -1,5 +1,5 @@
 import ./calendar
-import ./mountain { Slope }
+import ./samples { close_every_run }
 
 test "the weather turns with any rain, 7 cm of snow or a wind over 25" {
   expect not has_turned(Weather { snowfall: 6, wind: 25 })
@@ -30,7 +30,7 @@ test "a wait stops short on the evening of a slide, whether or not its run was o
 
 test "a wait stops short on the season's last evening" {
   var now = Season.new(232)
-  for slope in Slope.all { now.set_open(slope, false) }
+  close_every_run(edit now)
   while calendar.date(now.day) != "Feb 12" {
     now.start_lifts()
     now.sleep()
