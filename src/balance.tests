@@ -38,12 +38,78 @@ fn looks_safe(now: Season, slope: Slope) -> Bool {
     and yesterday.all(dug => dug.slope != slope or pop_tap(dug) > worst)
 }
 
-fn play(seed: Int, patrol: Patrol) -> Season {
+// `weather` fires where the last three days brought at least this many cm of snow, rain and drift.
+type Aim = pits | weather(Int)
+
+// Sugar is worth a charge, since other layers soon heal. Returns it if a charge would set it off.
+fn touchy_sugar(dug: Pit) -> Layer? {
+  pop = try dug.first_pop()
+  layer = dug.column.layers[pop.layer]
+  if pop.tap <= slide.charge_jolt and layer.grain is :sugar { layer } else { none }
+}
+
+fn has_lost(now: Season, slope: Slope, layer: Layer) -> Bool {
+  now.past_slides.any(slid => slid.slope == slope and slid.layer().matches(layer))
+}
+
+fn pits_point_to(now: Season, slope: Slope) -> Bool {
+  if now.pit_on(slope) is some(own) { return touchy_sugar(own) is not none }
+  now.pits.any(dug => {
+    dug.slope.is_like(slope)
+      and touchy_sugar(dug) is some(layer)
+      and not has_lost(now, slope, layer)
+  })
+}
+
+fn weather_points_to(now: Season, slope: Slope, load: Int) -> Bool {
+  recent = now.log().last_items(3).map(day => day.on(slope))
+  recent.sum(got => got.snow + got.rain + got.drift) >= load
+    and not now.past_slides.any(slid => slid.slope == slope and now.day - slid.day <= 3)
+}
+
+// Either aim saves its charges for the runs that pay best.
+fn fire_charges(edit now: Season, aim: Aim) {
+  for slope in [Slope.cornice_bowl, :raven_chute, :sunrise_face, :gale_ridge] {
+    is_target = match aim {
+      :pits => pits_point_to(now, slope)
+      :weather(load) => weather_points_to(now, slope, load)
+    }
+
+    if is_target { _ = now.fire(slope) }
+  }
+}
+
+// Pits on a slope that a charge has cleared look sound, while those like it still have the layer.
+fn may_have_lost_layer(now: Season, slope: Slope) -> Bool {
+  recent = now.past_slides.filter(slid => slid.is_from_charge and now.day - slid.day <= 2)
+  (recent + now.charge_slides()).any(
+    slid => slid.slope.is_like(slope) and not has_lost(now, slope, slid.layer())
+  )
+}
+
+fn looks_safe_after_charges(now: Season, slope: Slope) -> Bool {
+  slid = now.charge_slide_on(slope)
+    else return looks_safe(now, slope)
+      and (now.pit_on(slope) is not none or not may_have_lost_layer(now, slope))
+
+  // Only the warnings about older layers still count.
+  now.pits.filter(dug => dug.slope == slope or dug.slope.is_like(slope)).all(dug => {
+    dug.breaks().all(found => {
+      found.tap > now.worst_jolt(slope)
+        or dug.column.layers[found.layer].last_day >= slid.layer().first_day
+    })
+  })
+}
+
+// Whatever its aim, a careful patrol digs the same pits and closes runs by them. With no aim, it
+// fires no charges.
+fn play(seed: Int, patrol: Patrol, aim: Aim? = none) -> Season {
   var now = Season.new(seed)
   loop {
+    for slope in rounds[now.day % rounds.size] { dig_and_tap(edit now, slope) }
+    if aim is some(chosen) { fire_charges(edit now, chosen) }
     if patrol is :careful {
-      for slope in rounds[now.day % rounds.size] { dig_and_tap(edit now, slope) }
-      for slope in Slope.all { now.set_open(slope, looks_safe(now, slope)) }
+      for slope in Slope.all { now.set_open(slope, looks_safe_after_charges(now, slope)) }
     }
 
     now.start_lifts()
@@ -229,102 +295,21 @@ test "in most winters, sugar that was buried in December can still slide in Febr
   expect haunted * 100 >= surveys * 70
 }
 
-// `weather` fires where the last three days brought at least this many cm of snow, rain and drift.
-type Aim = pits | weather(Int)
-
-// Sugar is worth a charge, since other layers soon heal. Returns it if a charge would set it off.
-fn touchy_sugar(dug: Pit) -> Layer? {
-  pop = try dug.first_pop()
-  layer = dug.column.layers[pop.layer]
-  if pop.tap <= slide.charge_jolt and layer.grain is :sugar { layer } else { none }
-}
-
-fn has_lost(now: Season, slope: Slope, layer: Layer) -> Bool {
-  now.past_slides.any(slid => slid.slope == slope and slid.layer().matches(layer))
-}
-
-fn pits_point_to(now: Season, slope: Slope) -> Bool {
-  if now.pit_on(slope) is some(own) { return touchy_sugar(own) is not none }
-  now.pits.any(dug => {
-    dug.slope.is_like(slope)
-      and touchy_sugar(dug) is some(layer)
-      and not has_lost(now, slope, layer)
-  })
-}
-
-fn weather_points_to(now: Season, slope: Slope, load: Int) -> Bool {
-  recent = now.log().last_items(3).map(day => day.on(slope))
-  recent.sum(got => got.snow + got.rain + got.drift) >= load
-    and not now.past_slides.any(slid => slid.slope == slope and now.day - slid.day <= 3)
-}
-
-// Either aim saves its charges for the runs that pay best.
-fn fire_charges(edit now: Season, aim: Aim) {
-  for slope in [Slope.cornice_bowl, :raven_chute, :sunrise_face, :gale_ridge] {
-    is_target = match aim {
-      :pits => pits_point_to(now, slope)
-      :weather(load) => weather_points_to(now, slope, load)
-    }
-
-    if is_target { _ = now.fire(slope) }
-  }
-}
-
-// Pits on a slope that a charge has cleared look sound, while those like it still have the layer.
-fn may_have_lost_layer(now: Season, slope: Slope) -> Bool {
-  recent = now.past_slides.filter(slid => slid.is_from_charge and now.day - slid.day <= 2)
-  (recent + now.charge_slides()).any(
-    slid => slid.slope.is_like(slope) and not has_lost(now, slope, slid.layer())
-  )
-}
-
-fn looks_safe_after_charges(now: Season, slope: Slope) -> Bool {
-  slid = now.charge_slide_on(slope)
-    else return looks_safe(now, slope)
-      and (now.pit_on(slope) is not none or not may_have_lost_layer(now, slope))
-
-  // Only the warnings about older layers still count.
-  now.pits.filter(dug => dug.slope == slope or dug.slope.is_like(slope)).all(dug => {
-    dug.breaks().all(found => {
-      found.tap > now.worst_jolt(slope)
-        or dug.column.layers[found.layer].last_day >= slid.layer().first_day
-    })
-  })
-}
-
-// Whatever its aim, a careful patrol digs the same pits and closes runs by them.
-fn play_with_charges(seed: Int, patrol: Patrol, aim: Aim) -> Season {
-  var now = Season.new(seed)
-  loop {
-    for slope in rounds[now.day % rounds.size] { dig_and_tap(edit now, slope) }
-    fire_charges(edit now, aim)
-    if patrol is :careful {
-      for slope in Slope.all { now.set_open(slope, looks_safe_after_charges(now, slope)) }
-    }
-
-    now.start_lifts()
-    if now.is_over() { return now }
-    now.sleep()
-  }
-}
-
 // The best aims differ by a few percent, and one dismissal by far more, so this takes many winters.
 const compared_seasons = 300
 
-fn income_with_charges(aim: Aim) -> Int {
-  List.filled_by(compared_seasons, seed => play_with_charges(seed, :careful, aim).income).sum()
+fn careful_income(aim: Aim?) -> Int {
+  List.filled_by(compared_seasons, seed => play(seed, :careful, aim).income).sum()
 }
 
 test "charges aimed by pits earn more than none, and more than charges aimed by the weather" {
   set_time_limit(120s)
-  by_pits = income_with_charges(:pits)
-  expect by_pits > List.filled_by(compared_seasons, seed => play(seed, :careful).income).sum()
-  for load in [20, 30, 40, 50] { expect by_pits > income_with_charges(:weather(load)) }
+  by_pits = careful_income(:pits)
+  expect by_pits > careful_income(none)
+  for load in [20, 30, 40, 50] { expect by_pits > careful_income(:weather(load)) }
 }
 
 test "opening everything ends a career, however the charges are aimed" {
   aim = each(Aim.pits, Aim.weather(20), Aim.weather(40))
-  for seed in 0..seasons {
-    expect play_with_charges(seed, :reckless, aim).is_career_over()
-  }
+  for seed in 0..seasons { expect play(seed, :reckless, aim).is_career_over() }
 }
