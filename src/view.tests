@@ -1,38 +1,12 @@
-// A Session runs the view with no terminal.
 import ./calendar
 import ./mountain { Slope }
 import ./playback
+import ./screen_tests/game {
+  Game, Keystrokes, Morning, down, first_slide_day, left, news, quiet_start, read_reports,
+  report_text, right, screen_after, up, whole_pit,
+}
 import ./slide { Slide }
 import ./terminals { Model }
-
-type Game { state: App, session: ui.Session, palette: ColorSupport }
-
-fn Game.new(seed: Int, size: (Int, Int) = (80, 24), palette: ColorSupport = :true_color) -> Game {
-  Game { state: App.new(seed), session: ui.Session.new(size), palette }
-}
-
-fn Game.frame(edit self) -> Frame {
-  @session.render((edit provider) => with ui.View = edit provider { show(edit @state, @palette) })
-}
-
-// Types the keys, and returns the text on the screen.
-fn Game.press(edit self, typed: Str) -> Text {
-  @session.send_keys(typed)
-  @frame().text()
-}
-
-// Nothing slides on this winter's opening day.
-const quiet_start = 4
-
-fn screen_after(typed: Str) -> Text {
-  var game = Game.new(quiet_start)
-  game.press(typed)
-}
-
-const up = "\x1b[A"
-const down = "\x1b[B"
-const left = "\x1b[D"
-const right = "\x1b[C"
 
 test "the map shows every run's whole name" {
   screen = screen_after("")
@@ -118,28 +92,20 @@ test "all season, the screen gives an all-clear exactly when the handbook would"
     }
 
     game.state.start_lifts()
-    while game.state.screen is :day(_) | :report(_) { game.state.carry_on() }
+    _ = read_reports(edit game.state)
   }
 
   // On these mornings, only the crowd made the run unsafe.
   expect close_calls > 0
 }
 
-fn Game.wait(edit self, ticks: Int) -> Text {
-  for _ in 0..ticks {
-    @session.advance(playback.tick_time)
-    _ = @press("")
-  }
-
-  @press("")
-}
-
 test "the day unfolds by itself, and waits in the evening" {
   var game = Game.new(quiet_start)
   expect game.press("3cs").contains("9:00")
-  noon = game.wait(21)
+  noon = game.watch(21)
   expect noon.contains("12:30") and noon.contains("$8,000") and noon.contains("●")
-  expect game.wait(60).contains("No slides today. The runs took $16,000, and closures cost $4,000.")
+  expect game.watch(60)
+    .contains("No slides today. The runs took $16,000, and closures cost $4,000.")
   expect game.press("\r").contains("Tue Dec 15  2/63  pits left 3")
 }
 
@@ -153,19 +119,11 @@ test "the next morning keeps the closures, and remembers a slope's last pit" {
   expect screen.count("CLOSED") == 1 and screen.contains("dug Dec 14: held 2")
 }
 
-// Opens or closes runs on the first morning, and stops at 9:00 on the day of the first slide.
-fn first_slide_day(seed: Int, typed: Str = "O") -> Game {
-  var game = Game.new(seed)
-  _ = game.press(typed + "s")
-  while game.state.season.slides.is_empty() { _ = game.press("\r\rs") }
-  game
-}
-
 test "a slide isn't given away before it happens" {
   var game = first_slide_day(quiet_start)
   morning = game.press("")
   expect morning.contains("strikes -----") and not morning.contains("▒")
-  afternoon = game.wait(playback.last_tick - 1)
+  afternoon = game.watch(playback.last_tick - 1)
   expect afternoon.contains("AVALANCHE")
     and afternoon.contains("strikes X")
     and afternoon.contains("▒")
@@ -199,7 +157,7 @@ test "a slide's report shows the layer that failed, and the player's own pits" {
 test "a slide on a closed run is reported too, and costs no strike" {
   var game = first_slide_day(quiet_start, "C")
   slid = copy game.state.season.slides[0]
-  expect game.wait(playback.last_tick - 1).contains("lets go, behind your closure.")
+  expect game.watch(playback.last_tick - 1).contains("lets go, behind your closure.")
   screen = game.press("\r\r")
   expect screen.contains("{slid.slope.title} at dawn") and screen.contains("The layer that failed")
   expect screen.contains("nobody under it. Good call.") and screen.contains("strikes -----")
@@ -211,41 +169,18 @@ test "a report doesn't suggest the pit that the player did dig" {
   expect screen.contains("Your Icebox pit today broke") and not screen.contains("would have shown")
 }
 
-// Closes every run, and goes on to the dawn of this date.
-fn Game.wait_until(edit self, date: Str) {
-  while calendar.date(@state.season.day) != date {
-    @state.set_all_open(false)
-    @state.start_lifts()
-    @wait_until_dawn()
-  }
-}
-
-fn Game.wait_until_dawn(edit self) {
-  while @state.screen is :day(_) | :report(_) { @state.carry_on() }
-}
-
-// Runs the day, and returns the screen with the report on this slope's slide.
-fn Game.report_on(edit self, slope: Slope) -> Text {
-  var screen = @press("s\r")
-  at = @state.season.slides.find_where(slid => slid.slope == slope) else panic("it should slide")
-  for _ in 0..=at { screen = @press("\r") }
-  screen
-}
-
-const whole_pit = "dtttttttttttt\r"
-
 test "a report quotes a pit's warning, and not a harmless break on snow of the same dates" {
   var game = Game.new(208, (120, 24))
-  game.wait_until("Feb 3")
+  game.close_until("Feb 3")
   expect game.press("5" + whole_pit + "d").contains("crust     Jan 27-28     POP 5")
-  game.wait_until("Feb 4")
+  game.close_until("Feb 4")
   expect game.report_on(:solarium).contains("pit on Feb 3 broke on this layer: POP 5.")
 }
 
 test "a report doesn't lose the one pit that warned behind newer ones that said nothing" {
   var game = Game.new(260, (120, 24))
   for (date, slopes) in [("Jan 19", "6"), ("Jan 20", "57"), ("Jan 21", "5")] {
-    game.wait_until(date)
+    game.close_until(date)
     for digit in slopes.chars { _ = game.press("{digit}{whole_pit}") }
   }
 
@@ -255,7 +190,7 @@ test "a report doesn't lose the one pit that warned behind newer ones that said 
 
 test "a report allows for the wind, when powder dates from a day with no snowfall" {
   var game = Game.new(5, (120, 24))
-  game.wait_until("Jan 24")
+  game.close_until("Jan 24")
   expect game.press("").contains("Jan 21 cloud")
   expect game.report_on(:gale_ridge).contains("The powder that fell or blew in on Jan 21.")
 }
@@ -267,13 +202,11 @@ fn marked_dates(screen: Str) -> List<Text> {
 
 test "the log doesn't credit sugar to a snowfall that came between its frosts" {
   var game = Game.new(10)
-  game.wait_until("Feb 8")
+  game.close_until("Feb 8")
   screen = game.press("9d")
   expect screen.contains("sugar     Feb 1-8")
   expect marked_dates(screen) == ["Feb 8", "Feb 3", "Feb 1"]
 }
-
-type Morning = Int where calendar.opening_day <= it <= calendar.closing_day
 
 test "the log marks only days whose weather on that slope could make the layer" (
   seed: Int,
@@ -282,7 +215,7 @@ test "the log marks only days whose weather on that slope could make the layer" 
 ) {
   // The whole log fits on a screen this tall.
   var game = Game.new(seed, (80, 90))
-  game.wait_until(calendar.date(morning))
+  game.close_until(calendar.date(morning))
   now = copy game.state.season
   has_slid = now.past_slides.any(slid => slid.slope == slope)
   var screen = game.press("{slope.number()}d")
@@ -339,11 +272,6 @@ test "every slide gets a report, and all of it fits the screen" {
   expect reports > 0
 }
 
-fn Game.play_out(edit self) -> Text {
-  while @state.screen is not :ending { _ = @press("s\r\r") }
-  @press("")
-}
-
 test "opening everything ends the career, and the winter can be played again" {
   var game = Game.new(12)
   screen = game.play_out()
@@ -364,7 +292,7 @@ test "the handbook fits the screen, and holds up the day" {
   var game = Game.new(quiet_start)
   screen = game.press("s?")
   expect screen.contains("MORNING SKI PATROL") and screen.contains("only for play.")
-  expect game.wait(20).contains("9:00") and game.press("\r").contains("Weather log")
+  expect game.watch(20).contains("9:00") and game.press("\r").contains("Weather log")
 }
 
 test "the handbook's taps are the ones that the slopes get" {
@@ -388,7 +316,6 @@ test "the header has room for everything late in the season" {
   expect header.contains("Sun Feb 14  63/63  pits left 3  busy   ") and header.contains("need 60%")
 }
 
-type Keystrokes = List<u8> where it.size <= 60
 type Extent = Int where 0 <= it <= 130
 
 test "no keys break the game, on a screen of any size" (
@@ -400,9 +327,8 @@ test "no keys break the game, on a screen of any size" (
   var game = Game.new(seed, (columns, rows / 3))
   _ = game.press("")
   for choice in choices {
-    events = game.session.active_events()
-    game.session.send_event(events[choice % events.size])
-    _ = game.wait(Int(choice % 2))
+    game.send_any_key(choice)
+    _ = game.watch(Int(choice % 2))
     if game.session.has_quit() { break }
 
     // Decisions and charges are offered only at dawn.
@@ -443,14 +369,14 @@ test "a charge's slide plays and lies still, and Enter brings its report and the
   expect screen.contains("Icebox lets go!")
     and screen.contains("░")
     and screen.contains("Enter skip")
-  still = game.wait(playback.last_blast_tick)
+  still = game.watch(playback.last_blast_tick)
   expect still.contains("Icebox lets go!") and still.contains("Enter carry on")
-  expect still.contains("▒") and not still.contains("░") and game.wait(100) == still
+  expect still.contains("▒") and not still.contains("░") and game.watch(100) == still
 
   report = game.press("\r")
   expect report.contains("The sugar grown by frost on Dec 5-10.") and report.contains("56 cm")
   expect report.contains("Your charge brought down a small slide. It leaves no debris on the run.")
-  expect game.wait(50) == report
+  expect game.watch(50) == report
 
   dawn = game.press("\r")
   expect dawn.contains("Mon Dec 14  1/63  pits left 3") and dawn.contains("strikes -----")
@@ -463,13 +389,13 @@ test "one Enter brings a charge's report, early or late, and it takes another to
   delay = each(1, playback.last_blast_tick * 100, 1000, 2100, 2150, 10_000)
   var game = Game.new(12)
   _ = game.press("2b")
-  _ = game.wait((delay - 1) / 100)
+  _ = game.watch((delay - 1) / 100)
 
   // If a tick is due now, it comes together with the key, as it does after a stall.
   game.session.advance(Duration.from_ms((delay - 1) % 100 + 1))
   report = game.press("\r")
   expect report.contains("The sugar grown by frost on Dec 5-10.") and report.contains("56 cm")
-  expect game.wait(50) == report
+  expect game.watch(50) == report
   dawn = game.press("\r")
   expect dawn.contains("Mon Dec 14  1/63  pits left 3") and dawn.contains("s start")
 }
@@ -478,7 +404,7 @@ test "Enter skips a charge's slide but not its report, and no other key gets pas
   var game = Game.new(12)
   expect game.press("2b" + "6bdtCs").contains("Icebox lets go!")
   expect game.press("?").contains("MORNING SKI PATROL")
-    and game.wait(50).contains("MORNING SKI PATROL")
+    and game.watch(50).contains("MORNING SKI PATROL")
   expect game.press("\r").contains("Icebox lets go!")
   expect game.press("\r" + "6bdtCs").contains("Icebox at dawn")
   screen = game.press("\r")
@@ -509,14 +435,14 @@ test "a charge is refused with the reason, and a replayed winter has all 15 agai
   expect game.state.season.charges_left() == 13
 
   for date in 15..=20 {
-    game.wait_until("Dec {date}")
+    game.close_until("Dec {date}")
     _ = game.press("1b\r\r2b\r\r")
   }
 
-  game.wait_until("Dec 21")
+  game.close_until("Dec 21")
   expect game.state.season.charges_left() == 1
   expect game.press("1b\r\r2b").contains("You've fired all of this winter's charges.")
-  game.wait_until("Dec 22")
+  game.close_until("Dec 22")
   expect game.press("b").contains("You've fired all of this winter's charges.")
 
   _ = game.play_out()
@@ -551,7 +477,7 @@ test "at dawn, the map and the pit say how many charges are left" {
   expect game.press("7db").contains("charges left 1 today, 14 total")
   expect game.press("6b\r\r").contains("0 today, 13 total")
   expect not game.press("Cs").contains("charges left")
-  game.wait_until_dawn()
+  _ = read_reports(edit game.state)
   expect game.press("").contains("2 today, 13 total")
 }
 
@@ -578,7 +504,7 @@ test "until the next dawn, the signs say where a charge was fired and whether it
     expect screen.contains("▒")
   }
 
-  game.wait_until_dawn()
+  _ = read_reports(edit game.state)
   expect not game.press("").contains("fired") and not game.press("").contains("▒")
 }
 
@@ -611,7 +537,7 @@ test "debris shows on the sign, and no key opens its run until the next dawn" {
   evening = game.press("s\r")
   expect evening.contains("The runs took $16,000, and closures cost $4,000.")
     and evening.contains("strikes -----")
-  game.wait_until_dawn()
+  _ = read_reports(edit game.state)
   dawn = game.press("")
   expect dawn.contains("Dec 15")
     and not dawn.contains("DEBRIS")
@@ -648,16 +574,9 @@ test "the line under the map has room for a pit from before a charge, on later d
   var game = Game.new(20)
   expect game.press("3db\r\r").contains("steep, $4,000  before charge: held 0  slid Dec 14")
   _ = game.press("Cs")
-  game.wait_until_dawn()
+  _ = read_reports(edit game.state)
   expect game.press("").contains("steep, $4,000  Dec 14 pre-charge held 0  slid Dec 14")
   expect not game.press("d").contains("Similar slopes")
-}
-
-// The report's side of the screen, as one line.
-fn report_text(screen: Str) -> Text {
-  side = screen.lines()[1..22]
-    .map(line => line.pad_end(80).char_list()[37..].map(char => "{char}").join(""))
-  side.join(" ").words().list().join(" ")
 }
 
 test "a charge's report gives the pit that it took as a clue" {
@@ -670,7 +589,7 @@ test "a charge's report gives the pit that it took as a clue" {
 test "a report keeps the morning's own pit, when three of yesterday's warned" {
   var game = Game.new(3)
   _ = game.press("1{whole_pit}3{whole_pit}9{whole_pit}")
-  game.wait_until("Dec 15")
+  game.close_until("Dec 15")
   expect report_text(game.press("2dttb\r")).ends_with(
     "• Your Raven Chute pit on Dec 14 broke on this layer: POP 4. "
       + "• Your Cornice Bowl pit on Dec 14 broke on this layer: POP 3. "
@@ -711,7 +630,7 @@ test "a deeper layer can slide after a charge, with its own report and strikes" 
 
   slid = copy game.state.season.slide_on(:raven_chute) else panic("it has slid")
   expect slid.column == left_by_charge
-  game.wait_until_dawn()
+  _ = read_reports(edit game.state)
   _ = game.press("1d")
   now = game.state.season
   expect game.state.pit().column
@@ -721,12 +640,12 @@ test "a deeper layer can slide after a charge, with its own report and strikes" 
 test "a slide above a charge's debris isn't credited to the player, however the run is set" {
   var game = Game.new(624)
   _ = game.press("Cs")
-  expect news(game.wait(playback.last_tick - 1)) == "Raven Chute lets go, behind your closure."
+  expect news(game.watch(playback.last_tick - 1)) == "Raven Chute lets go, behind your closure."
   expect news(game.press("\r\r")).ends_with("and nobody under it. Good call.")
 
-  game.wait_until_dawn()
+  _ = read_reports(edit game.state)
   expect game.press("8{each("o", "c")}b\r\rs").contains("DEBRIS")
-  expect news(game.wait(playback.last_tick - 1)) == "Gale Ridge lets go again, above the debris."
+  expect news(game.watch(playback.last_tick - 1)) == "Gale Ridge lets go again, above the debris."
   screen = game.press("\r\r")
   expect report_text(screen).contains("The crust left by sun or rain on Nov 26.")
   expect news(screen) == "A small slide, on a run that debris had closed."
@@ -737,7 +656,7 @@ test "the verdict counts charges and their slides apart, up to the last morning'
   // In this winter, one of each morning's two charges brings its slope down.
   var game = Game.new(9)
   _ = game.press("7b\r\r6b\r\r")
-  game.wait_until("Feb 14")
+  game.close_until("Feb 14")
   _ = game.press("1b\r\r2b\r\r")
   expect game.state.season.charge_slides().size == 1
   _ = game.press("s")
@@ -782,9 +701,6 @@ test "a blank line parts the handbook's paragraphs" {
   expect lines[row - 1].is_blank()
 }
 
-// The line under the map.
-fn news(screen: Str) -> Text { screen.lines()[22].trim() }
-
 test "w lands on the map when the weather turns, or after seven days, and sums up the days" {
   (seed, header, entry, days, took) = each(
     (38, "Dec 19  6/63", "Dec 19 snow 6 ", "5 days", "$100,000"),
@@ -797,7 +713,7 @@ test "w lands on the map when the weather turns, or after seven days, and sums u
   expect screen.contains("{header}  pits left 3") and screen.contains("2 today, 15 total")
   expect screen.contains(entry) and screen.contains("▶1 Raven Chute")
   expect news(screen) == "Waited {days}. The runs took {took}, and closures cost $0."
-  expect game.wait(50) == screen
+  expect game.watch(50) == screen
 }
 
 test "a wait keeps the closures, the chosen slope and today's pit, and sums up until the next key" {
@@ -827,7 +743,7 @@ test "after a wait, the log shows its newest entry" {
 
 test "a wait that plays the last day goes to the verdict" {
   var game = Game.new(232)
-  game.wait_until("Feb 12")
+  game.close_until("Feb 12")
   screen = game.press("w")
   expect screen.contains("63 of 63") and screen.contains("$0, or 0% of $1,800,000")
   expect screen.contains("Closures  567") and not screen.contains("Waited")
@@ -866,16 +782,16 @@ test "a wait's report stays until Enter, and its summary comes only once" {
   first = game.press("w")
   expect first.contains("Mon Dec 14") and first.contains("Larch Glades at dawn")
   expect first.contains("The layer that failed") and first.contains("The clues")
-  expect game.press("w") == first and game.wait(50) == first
+  expect game.press("w") == first and game.watch(50) == first
 
   dawn = game.press("\r")
   expect dawn.contains("Dec 15  2/63  pits left 3") and dawn.contains("strikes X----")
   expect news(dawn) == "Waited 1 day. The runs took $18,000, and closures cost $0."
-  expect game.wait(50) == dawn
+  expect game.watch(50) == dawn
 
   // That wait is over, so the next day is played by itself.
   _ = game.press("Cs")
-  game.wait_until_dawn()
+  _ = read_reports(edit game.state)
   expect game.press("").contains("Dec 16  3/63") and not game.press("").contains("Waited")
 }
 
@@ -912,29 +828,19 @@ test "a wait that ends the career shows its report, and then the verdict" {
   expect verdict.contains("Your career is over") and verdict.contains("2 of 63")
   expect not verdict.contains("Waited")
   _ = game.press("rCs")
-  game.wait_until_dawn()
+  _ = read_reports(edit game.state)
   expect game.press("").contains("Dec 15  2/63")
 }
 
-// Carries on to a dawn or the verdict, and returns the slides that were reported on the way.
-fn App.read_reports(edit self) -> List<Slide> {
-  var reported = List<Slide>()
-  while @screen is :day(_) | :report(_) {
-    if @screen is :report(at) { reported.push(@season.slides[at]) }
-    @carry_on()
-  }
-
-  reported
-}
-
-// Does by hand what the ticket says that a wait does. Returns the reports, and the summary.
+// The slow model of a wait, written from the handbook and apart from `waiting`. It plays a day at a
+// time, and returns the reports and the summary.
 fn App.wait_by_hand(edit self) -> (List<Slide>, Text) {
   var reported = List<Slide>(), days = 0, cost = 0
   income = @season.income
   loop {
     cost += Slope.all.sum(slope => if @season.is_open(slope) { 0 } else { @season.takings(slope) })
     @start_lifts()
-    reported.append(@read_reports())
+    reported.append(read_reports(edit self))
     days += 1
     if @screen is :ending { return (reported, "") }
     if not reported.is_empty() { break }
@@ -960,7 +866,7 @@ test "from any morning, each wait matches playing its days one at a time" (
   fired_on: Slope?,
 ) {
   var game = Game.new(seed)
-  game.wait_until(calendar.date(morning))
+  game.close_until(calendar.date(morning))
   edit state = game.state
   for slope in open {
     state.select(slope)
@@ -970,7 +876,7 @@ test "from any morning, each wait matches playing its days one at a time" (
   if fired_on is some(slope) {
     state.select(slope)
     state.fire()
-    while not state.is_deciding() { state.carry_on() }
+    _ = read_reports(edit state)
   }
 
   state.select(dug)
@@ -981,7 +887,7 @@ test "from any morning, each wait matches playing its days one at a time" (
     var by_hand = copy state
     (reported, summary) = by_hand.wait_by_hand()
     state.wait()
-    expect state.read_reports() == reported and state.notice == summary
+    expect read_reports(edit state) == reported and state.notice == summary
     expect state.season == by_hand.season and state.screen == by_hand.screen
     expect state.selected == dug
   }
@@ -1013,7 +919,7 @@ test "on every screen and terminal, each word is easy to read and no snow has a 
     ("q", 0, "won't be saved"),
   ] {
     _ = game.press(typed)
-    expect game.wait(ticks).contains(shows)
+    expect game.watch(ticks).contains(shows)
     expect model.faults(game.frame()) == []
   }
 
@@ -1030,11 +936,10 @@ test "no keys lead to a word that's hard to read, or to snow with a run's color"
 ) {
   set_time_limit(120s)
   var game = Game.new(seed, palette: model.palette)
-  game.wait_until(calendar.date(morning))
+  game.close_until(calendar.date(morning))
   _ = game.press("")
   for choice in choices {
-    events = game.session.active_events()
-    game.session.send_event(events[choice % events.size])
+    game.send_any_key(choice)
     expect model.faults(game.frame()) == []
     if game.session.has_quit() { break }
   }
