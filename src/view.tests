@@ -1,145 +1,11 @@
 import ./calendar
 import ./mountain { Slope }
 import ./playback
-import ./screen_tests/game {
-  Game, Keystrokes, Morning, down, first_slide_day, left, news, quiet_start, read_reports,
-  report_text, right, screen_after, up, whole_pit,
-}
 import ./slide { Slide }
 import ./terminals { Model }
-
-test "the map shows every run's whole name" {
-  screen = screen_after("")
-  expect screen.contains("Mon Dec 14  1/63")
-  for slope in Slope.all { expect screen.contains("{slope.number()} {slope.title}") }
-}
-
-test "a digit or an arrow chooses a slope, and marks those like it" {
-  screen = screen_after("6")
-  expect screen.contains("▶6 Solarium") and screen.contains("S, 2,600 m, steep, $1,000")
-  expect screen.contains("≈5") and screen.contains("≈7") and screen.count("≈") == 2
-  expect screen_after(left).contains("▶9 Owl Woods")
-}
-
-test "runs open and close one at a time, or all together" {
-  expect screen_after("2c3c").count("CLOSED") == 2
-  expect screen_after("C4o").count("CLOSED") == 8
-  expect screen_after("CO").count("CLOSED") == 0
-}
-
-test "the log ends at this morning, and scrolls back to the first day" {
-  expect screen_after("").contains("Dec 13") and not screen_after("").contains("Dec 15")
-  expect not screen_after("").contains("Nov 23")
-  expect screen_after(down.repeat(99)).contains("Nov 23")
-  expect screen_after(down + up + up) == screen_after("")
-}
-
-test "digging shows a column, and tapping fills the meter" {
-  screen = screen_after("2dttt t")
-  expect screen.contains("Pit on Icebox") and screen.contains("sugar     Dec 3-9")
-  expect screen.contains("wrist ●●●●  elbow ●○○○") and screen.contains("pits left 2")
-}
-
-test "a pit's result goes on its sign, and the pit can be taken up again" {
-  expect screen_after("2dttt\r").contains("open   held 3")
-  expect screen_after("2dtttc\rd" + "t".repeat(20) + "\r").contains("CLOSED solid")
-}
-
-test "a fourth pit is refused, with the reason" {
-  expect screen_after("1d2d3d4d").contains("no time for another pit")
-  expect not screen_after("1d2d3d4d5").contains("no time for another pit")
-}
-
-test "the log marks the days that made the layer under the cursor" {
-  expect screen_after("2d").count("▌") == 1 and screen_after("2d").contains("▌Dec 13")
-  sugar = screen_after("2d" + down.repeat(3))
-  expect sugar.count("▌") == 7 and sugar.contains("▌Dec 3") and sugar.contains("▌Dec 9")
-}
-
-test "a pop is named, and judged against its slope and the day" {
-  var game = Game.new(7)
-  expect not game.press("2dttttttt").contains("POP")
-  expect game.press("t").contains("POP 8 on sugar, 53 cm down. Too stubborn to slide here today.")
-}
-
-test "a pit that has barely been tapped promises nothing, on a day when its run slides" {
-  var game = Game.new(12)
-  _ = game.press("2d")
-  for _ in 0..3 {
-    expect game.press("t").contains("Tap the column, and watch for a break.")
-  }
-
-  expect game.press("t").contains("POP 4 on sugar, 56 cm down. A small slide is a real risk.")
-  expect game.press("\rs\r\r").contains("A small slide on an open run")
-}
-
-test "all season, the screen gives an all-clear exactly when the handbook would" {
-  var game = Game.new(quiet_start), close_calls = 0
-  game.state.set_all_open(false)
-  while game.state.screen is not :ending {
-    for (slope, last_tap) in [(Slope.owl_woods, 5), (Slope.icebox, 6), (Slope.raven_chute, 7)] {
-      game.state.select(slope)
-      game.state.dig()
-      for _ in 0..12 { game.state.tap() }
-
-      lines = game.press("").lines()
-      is_busy = lines[0].contains("busy")
-      pop = game.state.pit().first_pop()?.tap else 13
-      is_clear =
-        ["Too stubborn", "too loose", "won't slide"].any(words => lines[22].contains(words))
-      expect is_clear == (pop > last_tap + (if is_busy { 1 } else { 0 }))
-      if is_busy and pop == last_tap + 1 { close_calls += 1 }
-    }
-
-    game.state.start_lifts()
-    _ = read_reports(edit game.state)
-  }
-
-  // On these mornings, only the crowd made the run unsafe.
-  expect close_calls > 0
-}
-
-test "the day unfolds by itself, and waits in the evening" {
-  var game = Game.new(quiet_start)
-  expect game.press("3cs").contains("9:00")
-  noon = game.watch(21)
-  expect noon.contains("12:30") and noon.contains("$8,000") and noon.contains("●")
-  expect game.watch(60)
-    .contains("No slides today. The runs took $16,000, and closures cost $4,000.")
-  expect game.press("\r").contains("Tue Dec 15  2/63  pits left 3")
-}
-
-test "nothing can be dug, opened or closed once the lifts have started" {
-  var game = Game.new(quiet_start)
-  expect not game.press("sdC").contains("CLOSED") and game.state.season.pits.is_empty()
-}
-
-test "the next morning keeps the closures, and remembers a slope's last pit" {
-  screen = screen_after("2cdtt\rs\r\r")
-  expect screen.count("CLOSED") == 1 and screen.contains("dug Dec 14: held 2")
-}
-
-test "a slide isn't given away before it happens" {
-  var game = first_slide_day(quiet_start)
-  morning = game.press("")
-  expect morning.contains("strikes -----") and not morning.contains("▒")
-  afternoon = game.watch(playback.last_tick - 1)
-  expect afternoon.contains("AVALANCHE")
-    and afternoon.contains("strikes X")
-    and afternoon.contains("▒")
-}
-
-test "a deep crumble isn't called solid" {
-  var game = Game.new(1)
-  expect game.press("2d" + "t".repeat(12)).contains("A similar slope may have a slab.")
-  expect game.press("\r").contains("open   loose")
-}
-
-test "a player who stops at the last tap that matters is warned about similar slopes" {
-  var game = Game.new(0)
-  expect game.press("5d" + "t".repeat(8)).contains("A similar slope may have a slab.")
-  expect game.press("\r").contains("open   loose")
-  expect game.press("s\r\r").contains("Larch Glades at dawn")
+import ./screen_tests/game {
+  Game, Keystrokes, Morning, down, first_slide_day, left, news, quiet_start, read_reports,
+  report_text, right, screen_after, whole_pit,
 }
 
 test "a slide's report shows the layer that failed, and the player's own pits" {
@@ -195,54 +61,6 @@ test "a report allows for the wind, when powder dates from a day with no snowfal
   expect game.report_on(:gale_ridge).contains("The powder that fell or blew in on Jan 21.")
 }
 
-// The dates that the log marks, from the newest.
-fn marked_dates(screen: Str) -> List<Text> {
-  screen.lines().filter_map(line => line.cut_text("▌").1.map(entry => Text(entry[..6].trim())))
-}
-
-test "the log doesn't credit sugar to a snowfall that came between its frosts" {
-  var game = Game.new(10)
-  game.close_until("Feb 8")
-  screen = game.press("9d")
-  expect screen.contains("sugar     Feb 1-8")
-  expect marked_dates(screen) == ["Feb 8", "Feb 3", "Feb 1"]
-}
-
-test "the log marks only days whose weather on that slope could make the layer" (
-  seed: Int,
-  morning: Morning,
-  slope: Slope,
-) {
-  // The whole log fits on a screen this tall.
-  var game = Game.new(seed, (80, 90))
-  game.close_until(calendar.date(morning))
-  now = copy game.state.season
-  has_slid = now.past_slides.any(slid => slid.slope == slope)
-  var screen = game.press("{slope.number()}d")
-  for layer in game.state.pit().column.layers.reversed() {
-    marked = marked_dates(screen)
-    expect marked.first() == calendar.date(layer.last_day)
-      and marked.last() == calendar.date(layer.first_day)
-    for day, report in now.log() {
-      if not marked.has(calendar.date(day)) { continue }
-      got = report.on(slope)
-      expect match layer.grain {
-        :sugar => got.surface is :frosts
-        :crust => got.surface is :melts
-        :powder | :wind_slab => got.snow > 0 or got.drift > 0
-        :settled => got.snow > 0 or got.drift > 0 or got.surface is not :unchanged
-      }
-    }
-
-    // These grow by a cm a day, though a slide may have taken what some of those days left.
-    if layer.grain is :sugar | :crust {
-      expect marked.size == layer.depth or (has_slid and marked.size > layer.depth)
-    }
-
-    screen = game.press(down)
-  }
-}
-
 test "every slide gets a report, and all of it fits the screen" {
   set_time_limit(120s)
   seed = each(0..4)
@@ -270,22 +88,6 @@ test "every slide gets a report, and all of it fits the screen" {
   }
 
   expect reports > 0
-}
-
-test "opening everything ends the career, and the winter can be played again" {
-  var game = Game.new(12)
-  screen = game.play_out()
-  expect screen.contains("Your career is over") and screen.contains("strikes XXXXX")
-  expect game.press("r").contains(" 1/63") and game.state.season.seed == 12
-}
-
-test "closing everything lasts until spring, and ruins the area" {
-  var game = Game.new(Int.max_value())
-  _ = game.press("C")
-  screen = game.play_out()
-  expect screen.contains("Sun Feb 14") and screen.contains("can't pay its bills")
-  expect screen.contains("$0 0%, need 60%") and screen.contains("Closures  567")
-  expect game.press("n").contains(" 1/63") and game.state.season.seed != Int.max_value()
 }
 
 test "the handbook fits the screen, and holds up the day" {
@@ -650,22 +452,6 @@ test "a slide above a charge's debris isn't credited to the player, however the 
   expect report_text(screen).contains("The crust left by sun or rain on Nov 26.")
   expect news(screen) == "A small slide, on a run that debris had closed."
   expect screen.contains("Dec 15") and screen.contains("strikes -----")
-}
-
-test "the verdict counts charges and their slides apart, up to the last morning's" {
-  // In this winter, one of each morning's two charges brings its slope down.
-  var game = Game.new(9)
-  _ = game.press("7b\r\r6b\r\r")
-  game.close_until("Feb 14")
-  _ = game.press("1b\r\r2b\r\r")
-  expect game.state.season.charge_slides().size == 1
-  _ = game.press("s")
-  now = copy game.state.season
-  by_days = now.past_slides.size - 1 + now.slides.size
-  screen = game.play_out()
-  expect screen.contains("Charges   4 fired, which brought down 2 slides")
-  expect screen.contains("0 on open runs, and {by_days} on closed ones")
-    and screen.contains("Winter    9")
 }
 
 test "the handbook explains charges, and all of it fits" {

@@ -1,0 +1,60 @@
+// The day as it plays, and the season's verdict.
+import ../playback
+import ./game { Game, first_slide_day, quiet_start }
+
+test "the day unfolds by itself, and waits in the evening" {
+  var game = Game.new(quiet_start)
+  expect game.press("3cs").contains("9:00")
+  noon = game.watch(21)
+  expect noon.contains("12:30") and noon.contains("$8,000") and noon.contains("●")
+  expect game.watch(60)
+    .contains("No slides today. The runs took $16,000, and closures cost $4,000.")
+  expect game.press("\r").contains("Tue Dec 15  2/63  pits left 3")
+}
+
+test "nothing can be dug, opened or closed once the lifts have started" {
+  var game = Game.new(quiet_start)
+  expect not game.press("sdC").contains("CLOSED") and game.state.season.pits.is_empty()
+}
+
+test "a slide isn't given away before it happens" {
+  var game = first_slide_day(quiet_start)
+  morning = game.press("")
+  expect morning.contains("strikes -----") and not morning.contains("▒")
+  afternoon = game.watch(playback.last_tick - 1)
+  expect afternoon.contains("AVALANCHE")
+    and afternoon.contains("strikes X")
+    and afternoon.contains("▒")
+}
+
+test "opening everything ends the career, and the winter can be played again" {
+  var game = Game.new(12)
+  screen = game.play_out()
+  expect screen.contains("Your career is over") and screen.contains("strikes XXXXX")
+  expect game.press("r").contains(" 1/63") and game.state.season.seed == 12
+}
+
+test "closing everything lasts until spring, and ruins the area" {
+  var game = Game.new(Int.max_value())
+  _ = game.press("C")
+  screen = game.play_out()
+  expect screen.contains("Sun Feb 14") and screen.contains("can't pay its bills")
+  expect screen.contains("$0 0%, need 60%") and screen.contains("Closures  567")
+  expect game.press("n").contains(" 1/63") and game.state.season.seed != Int.max_value()
+}
+
+test "the verdict counts charges and their slides apart, up to the last morning's" {
+  // In this winter, one of each morning's two charges brings its slope down.
+  var game = Game.new(9)
+  _ = game.press("7b\r\r6b\r\r")
+  game.close_until("Feb 14")
+  _ = game.press("1b\r\r2b\r\r")
+  expect game.state.season.charge_slides().size == 1
+  _ = game.press("s")
+  now = copy game.state.season
+  by_days = now.past_slides.size - 1 + now.slides.size
+  screen = game.play_out()
+  expect screen.contains("Charges   4 fired, which brought down 2 slides")
+  expect screen.contains("0 on open runs, and {by_days} on closed ones")
+    and screen.contains("Winter    9")
+}
