@@ -1,7 +1,7 @@
 // Firing a charge, and what it leaves on the map and in a pit.
 import ../mountain { Slope }
 import ../playback
-import ./game { Game, read_reports }
+import ./game { Game, news, read_reports }
 
 test "a charge's slide plays and lies still, and Enter brings its report and then the same dawn" {
   var game = Game.new(12)
@@ -196,4 +196,38 @@ test "the line under the map has room for a pit from before a charge, on later d
   _ = read_reports(edit game.state)
   expect game.press("").contains("steep, $4,000  Dec 14 pre-charge held 0  slid Dec 14")
   expect not game.press("d").contains("Similar slopes")
+}
+
+// The part of the map that has Raven Chute's slide, on the left, and Cornice Bowl's.
+fn north_of_summit(screen: Str) -> List<Text> {
+  screen.lines()[7..11].map(line => line.char_list()[21..36].map(char => "{char}").join(""))
+}
+
+test "a charge's slide covers its run's crosses until its report, and then lies under them" {
+  var game = Game.new(12)
+  _ = game.press("3b\r\r1b")
+  at_rest = game.watch(playback.last_blast_tick)
+  expect north_of_summit(at_rest) == [
+    "▒▒▒▒▒       ▒▒▒",
+    " ▒▒▒▒      ▒×××",
+    "   ▒▒     ×××▒▒",
+    "    ▒  ××××▒   ",
+  ]
+  expect at_rest.contains("▶1 Raven Chute") and at_rest.contains("0 today, 13 total")
+
+  expect north_of_summit(game.press("\r\r")) == [
+    "▒▒×▒▒       ▒▒▒",
+    " ▒×××      ▒×××",
+    "   ▒×     ×××▒▒",
+    "    ×  ××××▒   ",
+  ]
+}
+
+test "debris can close two runs at once, and the evening counts only the day's own slides" {
+  var game = Game.new(12)
+  expect news(game.press("3b\r\r1b\r\rO"))
+    == "Debris closes Raven Chute and Cornice Bowl today. Next dawn: open."
+  evening = game.press("s\r")
+  expect news(evening) == "2 more slides today. The runs took $9,000, and closures cost $7,000."
+  expect evening.contains("strikes XXX--")
 }

@@ -1,6 +1,6 @@
 // The day as it plays, and the season's verdict.
 import ../playback
-import ./game { Game, first_slide_day, quiet_start }
+import ./game { Game, first_slide_day, news, quiet_start, read_reports }
 
 test "the day unfolds by itself, and waits in the evening" {
   var game = Game.new(quiet_start)
@@ -10,6 +10,15 @@ test "the day unfolds by itself, and waits in the evening" {
   expect game.watch(60)
     .contains("No slides today. The runs took $16,000, and closures cost $4,000.")
   expect game.press("\r").contains("Tue Dec 15  2/63  pits left 3")
+}
+
+test "while the day plays, the line under the map says whether the lifts are turning" {
+  (typed, line) = each(
+    ("s", "The lifts are turning. Nothing to do now but watch."),
+    ("Cs", "The lifts stand still, and the phone keeps ringing."),
+  )
+  var game = Game.new(quiet_start)
+  expect news(game.press(typed)) == line and news(game.watch(playback.last_tick - 1)) == line
 }
 
 test "nothing can be dug, opened or closed once the lifts have started" {
@@ -57,4 +66,26 @@ test "the verdict counts charges and their slides apart, up to the last morning'
   expect screen.contains("Charges   4 fired, which brought down 2 slides")
   expect screen.contains("0 on open runs, and {by_days} on closed ones")
     and screen.contains("Winter    9")
+}
+
+test "the verdict adds up the days played by hand and by waiting, with the last one's pit" {
+  var game = Game.new(57)
+  _ = game.press("1d2d6c9cs")
+  _ = read_reports(edit game.state)
+  expect game.press("").contains("Dec 15") and game.press("Ow").contains("The clues")
+  expect game.press("\r").contains("Dec 16  3/63  pits left 3")
+  expect game.press("w").contains("Dec 18  5/63  pits left 3")
+  for typed in ["3d\rw", "\r", "\r"] { expect game.press(typed).contains("The clues") }
+
+  verdict = game.press("\r")
+  for line in [
+    "Your career is over",
+    "Days      5 of 63",
+    "Income    $99,000, or 82% of $120,000",
+    "Slides    5 on open runs, and 1 on closed ones",
+    "Closures  2, of which 1 would have slid if open",
+    "Pits      3 ",
+  ] {
+    expect verdict.contains(line)
+  }
 }

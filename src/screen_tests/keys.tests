@@ -50,6 +50,27 @@ test "the key hints name the wait, on the map alone" {
   expect not screen_after("d").contains("w wait")
 }
 
+const page_up = "\x1b[5~"
+const page_down = "\x1b[6~"
+
+test "Tab chooses the next slope, and the page keys scroll the log by a week" {
+  var game = Game.new(quiet_start)
+  expect game.press("\t").contains("▶2 Icebox")
+  expect game.press(page_down + page_down).lines()[3].contains("Nov 30")
+  expect game.press(page_up).lines()[3].contains("Dec 7")
+}
+
+const escape = "\x1b"
+
+test "Esc leaves a pit, the handbook and the question about quitting" {
+  (typed, shows) = each(("d", "Pit on Raven Chute"), ("?", "MORNING SKI"), ("q", "won't be saved"))
+  var game = Game.new(quiet_start)
+  expect game.press("s\r\r").contains("Dec 15") and game.press(typed).contains(shows)
+  screen = game.press(escape)
+  expect screen.contains("▶1 Raven Chute") and screen.contains("s start")
+  expect not screen.contains(shows) and not game.session.has_quit()
+}
+
 test "q asks first, if there's a season to lose" {
   var game = Game.new(quiet_start)
   expect game.press("s\r\rq").contains("won't be saved") and not game.session.has_quit()

@@ -158,3 +158,13 @@ test "a slide above a charge's debris isn't credited to the player, however the 
   expect news(screen) == "A small slide, on a run that debris had closed."
   expect screen.contains("Dec 15") and screen.contains("strikes -----")
 }
+
+test "a slide after a charge that moved nothing is on the dawn's snow, and costs its strike" {
+  var game = Game.new(220)
+  expect game.press("C8ob").contains("Nothing moved on Gale Ridge.")
+  screen = game.press("s\r\r\r")
+  expect screen.contains("Gale Ridge at dawn") and not screen.contains("after the charge")
+  expect report_text(screen).contains("Your charge here at dawn moved nothing.")
+  expect report_text(screen).contains("A pit here would have shown POP 7.")
+  expect news(screen).contains("on an open run: 1 strike,") and screen.contains("strikes X----")
+}
