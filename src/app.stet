@@ -146,10 +146,10 @@ pub fn App.set_all_open(edit self, is_open: Bool) {
 
 // The sign of a run under debris doesn't show how it has just been set.
 fn App.mention_debris(edit self, slopes: [Slope]) {
-  buried = slopes.filter(slope => @season.has_debris(slope))
+  buried = slopes.filter(slope => @season.run_state(slope) is :buried)
   first = buried.first() else return
   names = buried.map(slope => slope.title).join(" and ")
-  setting = if @season.open[Int(first)] { "open" } else { "closed" }
+  setting = if @season.is_set_open[Int(first)] { "open" } else { "closed" }
   @notice = "Debris closes {names} today. Next dawn: {setting}."
 }
 

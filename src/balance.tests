@@ -81,7 +81,7 @@ fn fire_charges(edit now: Season, aim: Aim) {
 
 // Pits on a slope that a charge has cleared look sound, while those like it still have the layer.
 fn may_have_lost_layer(now: Season, slope: Slope) -> Bool {
-  recent = now.past_slides.filter(slid => slid.is_from_charge and now.day - slid.day <= 2)
+  recent = now.past_slides.filter(slid => slid.is_from_charge() and now.day - slid.day <= 2)
   (recent + now.charge_slides()).any(
     slid => slid.slope.is_like(slope) and not has_lost(now, slope, slid.layer())
   )

@@ -97,6 +97,6 @@ pub fn gather(now: Season, slid: Slide) -> Clues {
       .map(dug => PitClue { dug, finding: finding(dug, slid) }),
     earlier_slide: slides_before(now, slid)
       .last_where(other => other.layer().matches(slid.layer())),
-    charge: if slid.is_from_charge { none } else { now.charge_on(slid.slope) },
+    charge: if slid.is_from_charge() { none } else { now.charge_on(slid.slope) },
   }
 }

@@ -103,7 +103,8 @@ test "of two parts of the failed layer, a pit's clue is the one that says most" 
   )
   var whole = column_of([(:sugar, 3, 1), (:wind_slab, 30, 13)])
   whole.layers[0].last_day = 2
-  slid = slide.release(:icebox, 3, whole, :ordinary, 0) else panic("it should slide")
+  slid =
+    slide.release(:icebox, 3, whole, :open, is_busy: false, luck: 0) else panic("it should slide")
   column =
     column_of([(:sugar, 1, lower), (:settled, 30, 13), (:sugar, 1, upper), (:powder, cover, 13)])
   expect finding(Pit { slope: :owl_woods, day: 3, column, taps: 12 }, slid) == :broke(told)

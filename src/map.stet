@@ -154,11 +154,10 @@ fn draw_sign(edit frame: Frame, now: Season, slope: Slope, selected: Slope, time
 }
 
 pub fn status(now: Season, slope: Slope) -> Run {
-  if now.has_debris(slope) { return paint.strong("DEBRIS", paint.red) }
-  if now.is_open(slope) {
-    paint.run("open", paint.green)
-  } else {
-    paint.strong("CLOSED", paint.red)
+  match now.run_state(slope) {
+    :open => paint.run("open", paint.green)
+    :closed => paint.strong("CLOSED", paint.red)
+    :buried => paint.strong("DEBRIS", paint.red)
   }
 }
 

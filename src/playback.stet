@@ -40,7 +40,7 @@ pub fn income(now: Season, tick: Tick) -> Int {
 }
 
 pub fn strikes(now: Season, tick: Tick) -> Int {
-  to_come = now.slides.filter(slid => slid.was_open and start_of(slid) > tick)
+  to_come = now.slides.filter(slid => slid.was_open() and start_of(slid) > tick)
   now.strikes - to_come.sum(slid => season.strikes_for(slid.severity()))
 }
 

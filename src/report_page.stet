@@ -15,7 +15,7 @@ pub fn draw(edit frame: Frame, now: Season, slid: Slide) {
   var left = paint.blank(if frame.columns >= 100 { 52 } else { 36 }, frame.rows - 2)
   dawn = Pit { slope: slid.slope, day: slid.day, column: slid.column, taps: slid.failure.tap }
   column.draw(edit left, dawn, slid.failure.layer)
-  is_second = not slid.is_from_charge and now.charge_slide_on(slid.slope) is not none
+  is_second = not slid.is_from_charge() and now.charge_slide_on(slid.slope) is not none
   moment = if is_second { " after the charge" } else { " at dawn" }
   frame.put_row(1, 0, [strong(slid.slope.title), run(moment, paint.gray)])
   frame.put(2, 1, "cm", paint.ink(paint.gray))
@@ -149,31 +149,23 @@ fn pit_story(clue: PitClue, slid: Slide) -> Paragraph {
 }
 
 // The line under the report.
-pub fn outcome(now: Season, slid: Slide) -> List<Run> {
-  size = slid.severity()
-  if slid.is_from_charge {
-    after = if slid.leaves_debris {
-      "Its debris closes the run for today."
-    } else {
-      "It leaves no debris on the run."
+pub fn outcome(slid: Slide) -> List<Run> {
+  size = slid.severity().title
+  match slid.cause {
+    :day(:open) => {
+      cost = season.strikes_for(slid.severity()).with_noun("strike", "strikes")
+      [strong("A {size} slide on an open run: {cost}, and the run's takings are lost.", paint.red)]
     }
+    :day(:closed) => [strong("A {size} slide, and nobody under it. Good call.", paint.green)]
+    :day(:buried) => [strong("A {size} slide, on a run that debris had closed.")]
+    :charge(leaves_debris) => {
+      after = if leaves_debris {
+        "Its debris closes the run for today."
+      } else {
+        "It leaves no debris on the run."
+      }
 
-    return [strong("Your charge brought down a {size.title} slide. {after}", paint.green)]
+      [strong("Your charge brought down a {size} slide. {after}", paint.green)]
+    }
   }
-
-  if now.has_debris(slid.slope) {
-    return [strong("A {size.title} slide, on a run that debris had closed.")]
-  }
-
-  if not slid.was_open {
-    return [strong("A {size.title} slide, and nobody under it. Good call.", paint.green)]
-  }
-
-  cost = season.strikes_for(size).with_noun("strike", "strikes")
-  [
-    strong(
-      "A {size.title} slide on an open run: {cost}, and the run's takings are lost.",
-      paint.red,
-    ),
-  ]
 }

@@ -8,7 +8,7 @@ import ./weather { SlopeWeather, Surface }
 // The layers are dated Nov 23, 24, 25 and 26, and the second one fails.
 fn slide_on(grain: Grain) -> Slide {
   column = column_of([(:settled, 50, 13), (grain, 5, 2), (:wind_slab, 30, 13), (:powder, 8, 13)])
-  slide.release(:icebox, 21, column, :ordinary, 3) else panic("it should slide")
+  slide.release(:icebox, 21, column, :open, is_busy: false, luck: 3) else panic("it should slide")
 }
 
 fn clue(slope: Slope, day: Int, finding: Finding, is_gone: Bool = false) -> PitClue {
@@ -72,7 +72,14 @@ test "the report lists the load, an earlier slide and the first three pits" {
       clue(:raven_chute, 20, :held(12)),
       clue(:icebox, 19, :absent),
     ],
-    earlier_slide: slide.release(:gale_ridge, 18, slide_on(:sugar).column, :closed, 3),
+    earlier_slide: slide.release(
+      :gale_ridge,
+      18,
+      slide_on(:sugar).column,
+      :closed,
+      is_busy: false,
+      luck: 3,
+    ),
   }
 
   expect lines(found) == [
@@ -188,7 +195,8 @@ test "the longest report fits 80 by 24" {
   pack.layers[1] = snow.Layer { ..pack.layers[1], first_day: 37, last_day: 50 }
   pack.layers[2].first_day = 51
   fired = slide.fire(:cornice_bowl, 60, pack)
-  slid = slide.release(:cornice_bowl, 62, pack, :ordinary, 3) else panic("it should slide")
+  slid = slide.release(:cornice_bowl, 62, pack, :open, is_busy: false, luck: 3)
+    else panic("it should slide")
   finding: Finding = each(
     :held(11),
     :held(12),

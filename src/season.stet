@@ -4,7 +4,7 @@ import random
 import ./calendar { Day }
 import ./mountain { Slope, slope_count }
 import ./pit { Pit }
-import ./slide { Charge, Luck, Severity, Slide, Traffic }
+import ./slide { Charge, Luck, RunState, Severity, Slide }
 import ./snow { Snowpack }
 import ./weather { Weather }
 
@@ -33,10 +33,11 @@ pub type Season {
   winter: List<Weather>,
   snow: [Snowpack; slope_count],
   pub readonly phase: Phase = :dawn,
-  pub readonly open: [Bool; slope_count] = [true; slope_count],  // As the player set them.
-  pub readonly pits: List<Pit> = [],  // Today's.
+  // As the player set each run. Debris can still close one, which `run_state` allows for.
+  pub readonly is_set_open: [Bool; slope_count] = [true; slope_count],
+  pub readonly pits: List<Pit> = [],        // Today's.
   pub readonly charges: List<Charge> = [],  // Today's.
-  pub readonly slides: List<Slide> = [],  // Today's, once the lifts have started.
+  pub readonly slides: List<Slide> = [],    // Today's, once the lifts have started.
   pub readonly past_pits: List<Pit> = [],
   pub readonly past_slides: List<Slide> = [],  // These include the charges' slides.
   pub readonly charges_fired: Size = 0,        // All season.
@@ -58,10 +59,9 @@ pub type Season {
   claim every dug in @pits {
     dug.day == @day and (dug.is_gone or dug.column == @snow[Int(dug.slope)])
   }
-  // A slide comes from that same snow, and on a run that was open only if the player left it open
-  // and no debris closed it.
+  // A day's slide comes from that same snow, and says how its run really was.
   claim every slid in @slides {
-    slid.column == @snow[Int(slid.slope)] and slid.was_open == @is_open(slid.slope)
+    slid.column == @snow[Int(slid.slope)] and slid.cause == :day(@run_state(slid.slope))
   }
   claim if @phase is :dawn { @slides.is_empty() }
   // The weather is never rewritten.
@@ -79,7 +79,7 @@ pub type Season {
     @pits.size >= (old @pits).size and every at, dug in old @pits { @pits[at].slope == dug.slope }
   }
   // Nothing but the player's decision changes how a run is set.
-  claim every method except [set_open] { @open == old @open }
+  claim every method except [set_open] { @is_set_open == old @is_set_open }
   // Only running the lifts changes the score.
   claim every method except [start_lifts] {
     @income == old @income and @full_income == old @full_income and @strikes == old @strikes
@@ -231,28 +231,35 @@ pub fn Season.fire(edit self, slope: Slope) -> Refusal? {
   none
 }
 
-pub fn Season.has_debris(self, slope: Slope) -> Bool {
-  @charges.any(fired => fired.slope == slope and fired.slid is some(slid) and slid.leaves_debris)
+// Whether the run is open today, and if it isn't, why not.
+pub fn Season.run_state(self, slope: Slope) -> RunState {
+  // It's as it was set, unless a charge has left debris on it.
+  spec is_clear = every fired in @charges {
+    if fired.slope == slope and fired.slid is some(slid) { slid.cause is not :charge(true) }
+  }
+
+  claim result
+    == if not is_clear { :buried } else if @is_set_open[Int(slope)] { :open } else { :closed }
+
+  if @charges.any(fired => fired.slope == slope and fired.has_left_debris()) { return :buried }
+  if @is_set_open[Int(slope)] { :open } else { :closed }
 }
 
 pub fn Season.is_open(self, slope: Slope) -> Bool {
-  // A run is as it was set, unless a charge has left debris on it today.
-  claim result
-    == (@open[Int(slope)] and every fired in @charges {
-      if fired.slope == slope and fired.slid is some(slid) { not slid.leaves_debris }
-    })
+  claim result == (@is_set_open[Int(slope)] and @run_state(slope) is not :buried)
 
-  @open[Int(slope)] and not @has_debris(slope)
+  @run_state(slope) is :open
 }
 
 // A run stays as it's set from one morning to the next.
 pub fn Season.set_open(edit self, slope: Slope, is_open: Bool) {
   require @phase is :dawn
   claim every other: Slope {
-    @open[Int(other)] == if other == slope { is_open } else { (old @open)[Int(other)] }
+    @is_set_open[Int(other)]
+      == if other == slope { is_open } else { (old @is_set_open)[Int(other)] }
   }
 
-  @open[Int(slope)] = is_open
+  @is_set_open[Int(slope)] = is_open
 }
 
 pub fn Season.is_busy(self) -> Bool {
@@ -278,31 +285,27 @@ fn Season.luck(self, slope: Slope) -> Luck {
   min(rng.between(0, slide.worst_luck), rng.between(0, slide.worst_luck))
 }
 
-fn Season.traffic(self, is_open: Bool) -> Traffic {
-  if not is_open { :closed } else if @is_busy() { :busy } else { :ordinary }
-}
-
 // The hardest that today could be on a run that's open.
 pub fn Season.worst_jolt(self, slope: Slope) -> Int {
-  slide.jolt(slope, @traffic(true), slide.worst_luck)
+  slide.jolt(slope, :open, @is_busy(), slide.worst_luck)
 }
 
-fn Season.release(self, slope: Slope, is_open: Bool) -> Slide? {
+fn Season.release(self, slope: Slope, run: RunState) -> Slide? {
   claim if result is some(slid) {
     slid.slope == slope
       and slid.day == @day
-      and slid.was_open == is_open
+      and slid.cause == :day(run)
       and slid.column == @snow[Int(slope)]
       and slid.failure.tap <= @worst_jolt(slope)
   }
 
-  slide.release(slope, @day, @snow[Int(slope)], @traffic(is_open), @luck(slope))
+  slide.release(slope, @day, @snow[Int(slope)], run, @is_busy(), @luck(slope))
 }
 
 fn Season.todays_slides(self) -> List<Slide> {
-  claim every slid in result { slid == @release(slid.slope, @is_open(slid.slope)) }
+  claim every slid in result { slid == @release(slid.slope, @run_state(slid.slope)) }
   claim every slope: Slope {
-    result.first_where(slid => slid.slope == slope) == @release(slope, @is_open(slope))
+    result.first_where(slid => slid.slope == slope) == @release(slope, @run_state(slope))
   }
 
   claim every slope: Slope { result.count(slid => slid.slope == slope) <= 1 }
@@ -312,11 +315,11 @@ fn Season.todays_slides(self) -> List<Slide> {
     invariant every slid in slides { Int(slid.slope) < done }
     invariant every other: Slope {
       if Int(other) < done {
-        slides.first_where(slid => slid.slope == other) == @release(other, @is_open(other))
+        slides.first_where(slid => slid.slope == other) == @release(other, @run_state(other))
       }
     }
 
-    if @release(slope, @is_open(slope)) is some(slid) { slides.push(slid) }
+    if @release(slope, @run_state(slope)) is some(slid) { slides.push(slid) }
   }
 
   slides
@@ -330,16 +333,17 @@ spec fn Season.earned_by(self, slope: Slope) -> Int {
 // them.
 spec fn strikes_owed(slid: Slide) -> Int {
   depth = slide.slab_depth(slid)
-  if not slid.was_open { 0 } else if depth >= 120 { 5 } else if depth >= 60 { 2 } else { 1 }
+  if slid.cause is not :day(:open) { return 0 }
+  if depth >= 120 { 5 } else if depth >= 60 { 2 } else { 1 }
 }
 
 fn total_strikes(slides: [Slide]) -> Int {
   claim result == slides.sum(slid => strikes_owed(slid))
-  claim result >= 0 and (result > 0) == slides.any(slid => slid.was_open)
+  claim result >= 0 and (result > 0) == slides.any(slid => slid.was_open())
 
   var total = 0
   for slid in slides {
-    if slid.was_open { total += strikes_for(slid.severity()) }
+    if slid.was_open() { total += strikes_for(slid.severity()) }
   }
 
   total
@@ -348,11 +352,11 @@ fn total_strikes(slides: [Slide]) -> Int {
 // Plays out the day.
 pub fn Season.start_lifts(edit self) {
   require @phase is :dawn
-  claim @phase is :evening and @open == old @open and @pits == old @pits
+  claim @phase is :evening and @is_set_open == old @is_set_open and @pits == old @pits
 
   // Each slope has the slide that its snow and the day's jolt give it, and no other.
   claim every slope: Slope {
-    @slide_on(slope) == (old self).release(slope, @is_open(slope))
+    @slide_on(slope) == (old self).release(slope, @run_state(slope))
   }
 
   // No slide is reported or paid for twice.
@@ -369,7 +373,7 @@ pub fn Season.start_lifts(edit self) {
   claim (@strikes > old @strikes) == @slides.any(slid => @is_open(slid.slope))
 
   // Closing everything earns nothing.
-  claim if every slope: Slope { not @open[Int(slope)] } { @income == old @income }
+  claim if every slope: Slope { not @is_set_open[Int(slope)] } { @income == old @income }
 
   // A pit can be trusted. If its slope slides, then tapping as far as the day's worst jolt made it
   // pop on the layer that failed.
@@ -397,12 +401,12 @@ pub fn Season.start_lifts(edit self) {
 
   closed = Slope.all.filter(slope => not @is_open(slope))
   @closures += closed.size
-  @saves += closed.count(slope => @release(slope, is_open: true) is not none)
+  @saves += closed.count(slope => @release(slope, :open) is not none)
 }
 
 pub fn Season.earned_today(self) -> Int {
   claim result == if @phase is :dawn { 0 } else { Slope.all.sum(slope => @earned_by(slope)) }
-  claim if every slope: Slope { not @open[Int(slope)] } { result == 0 }
+  claim if every slope: Slope { not @is_set_open[Int(slope)] } { result == 0 }
 
   if @phase is :dawn { return 0 }
   Slope.all
@@ -433,7 +437,8 @@ spec fn Season.snow_at_dusk(self, slope: Slope) -> Snowpack {
 // Moves on to the next dawn, by way of the day's slides and the night's weather.
 pub fn Season.sleep(edit self) {
   require @phase is :evening and not @is_over()
-  claim @day == old @day + 1 and @phase is :dawn and @pits.is_empty() and @open == old @open
+  claim @day == old @day + 1 and @phase is :dawn and @pits.is_empty()
+  claim @is_set_open == old @is_set_open
   claim @charges.is_empty() and @past_pits == old @past_pits + old @pits
   claim @past_slides == old @past_slides + (old self).charge_slides() + old @slides
 

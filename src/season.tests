@@ -53,7 +53,7 @@ test "a day pays for the open runs that held, and for no others" {
   season.set_open(:cornice_bowl, false)
   season.day += 5  // A Saturday.
   season.start_lifts()
-  expect season.slides.map(slid => (slid.slope, slid.was_open))
+  expect season.slides.map(slid => (slid.slope, slid.was_open()))
     == [(:icebox, true), (:gale_ridge, false)]
   expect season.income == 22_000 and season.full_income == 40_000 and season.strikes == 1
   expect season.earned_today() == 22_000 and season.forgone_today() == 14_000
@@ -73,7 +73,7 @@ test "a slide on a closed run takes its snow too" {
   var season = with_trap(30)
   season.set_open(:icebox, false)
   season.start_lifts()
-  expect season.slides.map(slid => slid.was_open) == [false]
+  expect season.slides.map(slid => slid.was_open()) == [false]
   season.sleep()
   expect season.dig(:icebox) and season.pits[0].column.layers.map(layer => layer.depth) == [30]
 }
@@ -166,7 +166,8 @@ test "a charge takes the slab off an open run, for no strike, no money and no pi
   season.start_lifts()
   expect season.slides.is_empty() and season.strikes == 0 and season.income == 20_000
   season.sleep()
-  expect season.charges.is_empty() and season.past_slides.map(slid => slid.is_from_charge) == [true]
+  expect season.charges.is_empty()
+    and season.past_slides.map(slid => slid.is_from_charge()) == [true]
   expect season.dig(:icebox) and season.pits[0].column.depth() == 30
 }
 

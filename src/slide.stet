@@ -18,7 +18,8 @@ pub const debris_depth = 60
 pub const worst_luck = 5
 pub type Luck = Int where 0 <= it <= worst_luck
 
-pub type Traffic = closed | ordinary | busy
+// A run is `closed` by the player, or `buried` by a charge's debris, however the player had set it.
+pub type RunState = open | closed | buried
 
 table pitch_jolt(pitch: Pitch) -> Int {
   :mellow => 0
@@ -26,13 +27,13 @@ table pitch_jolt(pitch: Pitch) -> Int {
   :sheer  => 2
 }
 
-table traffic_jolt(traffic: Traffic) -> Int {
-  :closed   => -1
-  :ordinary => 0
-  :busy     => 1
+table traffic_jolt(run: RunState, is_busy: Bool) -> Int {
+  :closed or :buried | _     => -1
+  :open              | false => 0
+  :open              | true  => 1
 }
 
-pub fn jolt(slope: Slope, traffic: Traffic, luck: Luck) -> Int {
+pub fn jolt(slope: Slope, run: RunState, is_busy: Bool, luck: Luck) -> Int {
   claim result <= worst_jolt
 
   // The handbook promises these: up to tap 5, 6 or 7 by the pitch, and one more on a busy day.
@@ -41,9 +42,9 @@ pub fn jolt(slope: Slope, traffic: Traffic, luck: Luck) -> Int {
       :mellow => 5
       :steep => 6
       :sheer => 7
-    }) + (if traffic is :busy { 1 } else { 0 })
+    }) + (if run is :open and is_busy { 1 } else { 0 })
 
-  pitch_jolt(slope.pitch) + traffic_jolt(traffic) + luck
+  pitch_jolt(slope.pitch) + traffic_jolt(run, is_busy) + luck
 }
 
 // A slide's size goes by the depth of its slab, in cm.
@@ -58,13 +59,16 @@ pub fn severity_of(depth: Int) -> Severity {
   if depth >= Severity.large.least_depth { :large } else { :small }
 }
 
-// `column` is the slope's snow just before it slid. No run has opened yet when a charge is fired.
+// What kind of slide it was.
+pub type Cause =
+  | day(RunState)                // The day's jolt set it off, on a run that was in this state.
+  | charge(leaves_debris: Bool)  // It came down at dawn, before any run had opened.
+
+// `column` is the slope's snow just before it slid.
 pub type Slide {
   pub readonly slope: Slope,
   pub readonly day: Day,
-  pub readonly was_open: Bool,
-  pub readonly is_from_charge: Bool = false,
-  pub readonly leaves_debris: Bool = false,
+  pub readonly cause: Cause,
   pub readonly column: Snowpack,
   pub readonly failure: Break,
 }
@@ -79,18 +83,24 @@ pub type Slide {
   }
 
 // Returns the slide, if this is a day on which the slope has one.
-pub fn release(slope: Slope, day: Day, column: Snowpack, traffic: Traffic, luck: Luck) -> Slide? {
-  claim (result is none) == (pit.first_pop(column, jolt(slope, traffic, luck)) is none)
+pub fn release(
+  slope: Slope,
+  day: Day,
+  column: Snowpack,
+  run: RunState,
+  is_busy: Bool,
+  luck: Luck,
+) -> Slide? {
+  claim (result is none) == (pit.first_pop(column, jolt(slope, run, is_busy, luck)) is none)
   claim if result is some(slide) {
     slide.slope == slope
       and slide.day == day
       and slide.column == column
-      and slide.was_open == (traffic is not :closed)
-      and not slide.is_from_charge
+      and slide.cause == :day(run)
   }
 
-  failure = try pit.first_pop(column, jolt(slope, traffic, luck))
-  Slide { slope, day, was_open: traffic is not :closed, column, failure }
+  failure = try pit.first_pop(column, jolt(slope, run, is_busy, luck))
+  Slide { slope, day, cause: :day(run), column, failure }
 }
 
 pub spec fn slab_depth(slid: Slide) -> Int {
@@ -100,43 +110,34 @@ pub spec fn slab_depth(slid: Slide) -> Int {
 // A charge that has been fired, and the slide that it brought down, if any.
 pub data Charge { slope: Slope, slid: Slide? }
 
+pub fn Charge.has_left_debris(self) -> Bool { @slid is some(slid) and slid.cause is :charge(true) }
+
 pub fn fire(slope: Slope, day: Day, column: Snowpack) -> Charge {
   claim result.slope == slope and result.slid?.failure == pit.first_pop(column, 6)
   claim if result.slid is some(slide) {
     slide.slope == slope
       and slide.day == day
       and slide.column == column
-      and slide.is_from_charge
-      and not slide.was_open
-      and slide.leaves_debris == (slab_depth(slide) >= 60)
+      and slide.cause is :charge(leaves_debris)
+      and leaves_debris == (slab_depth(slide) >= 60)
   }
 
   failure = pit.first_pop(column, charge_jolt) else return Charge { slope, slid: none }
   leaves_debris = column.depth_above(failure.layer) >= debris_depth
-  Charge {
-    slope,
-    slid: Slide {
-      slope,
-      day,
-      was_open: false,
-      is_from_charge: true,
-      leaves_debris,
-      column,
-      failure,
-    },
-  }
+  Charge { slope, slid: Slide { slope, day, cause: :charge(leaves_debris), column, failure } }
 }
 
-// Closing a run never causes a slide.
+// Closing a run never causes a slide, and nor does burying it.
 pub proof fn closing_is_safer(
   slope: Slope,
   day: Day,
   column: Snowpack,
-  traffic: Traffic,
+  run: RunState,
+  is_busy: Bool,
   luck: Luck,
 ) {
-  claim if release(slope, day, column, :closed, luck) is not none {
-    release(slope, day, column, traffic, luck) is not none
+  claim if release(slope, day, column, run, is_busy, luck) is not none {
+    release(slope, day, column, :open, is_busy, luck) is not none
   }
 }
 
@@ -146,6 +147,10 @@ pub proof fn firing_adds_no_pop(slid: Slide, layer: Size) {
     if pit.break_at(slid.column, layer) returns before { before == after }
   }
 }
+
+pub fn Slide.was_open(self) -> Bool { @cause is :day(:open) }
+
+pub fn Slide.is_from_charge(self) -> Bool { @cause is :charge(_) }
 
 pub fn Slide.layer(self) -> Layer { @column.layers[@failure.layer] }
 

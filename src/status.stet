@@ -9,6 +9,7 @@ import ./pit_page
 import ./playback { Tick }
 import ./report_page
 import ./season { Season }
+import ./slide { Slide }
 
 pub fn draw_header(edit frame: Frame, state: App) {
   now = state.season
@@ -53,10 +54,10 @@ pub fn news(state: App) -> List<Run> {
   match state.screen {
     :map => slope_facts(state.season, state.selected)
     :pit(_) => pit_page.reading(state.season, state.pit())
-    :blast(_) => [strong("The charge goes off, and {state.blast().slope.title} lets go!")]
-    :blast_report => report_page.outcome(state.season, state.blast())
+    :blast(_) => announcement(state.blast())
+    :blast_report => report_page.outcome(state.blast())
     :day(tick) => if state.is_playing() { radio(state.season, tick) } else { evening(state.season) }
-    :report(at) => report_page.outcome(state.season, state.season.slides[at])
+    :report(at) => report_page.outcome(state.season.slides[at])
     :ending => []
   }
 }
@@ -86,25 +87,22 @@ fn slope_facts(now: Season, slope: Slope) -> List<Run> {
 }
 
 fn radio(now: Season, tick: Tick) -> List<Run> {
-  slid = playback.latest_slide(now, tick) else return [
-    run(
-      if now.earned_today() == 0 and now.slides.all(each => not each.was_open) {
-        "The lifts stand still, and the phone keeps ringing."
-      } else {
-        "The lifts are turning. Nothing to do now but watch."
-      }
-    ),
-  ]
-
-  if slid.was_open {
-    return [strong("AVALANCHE on {slid.slope.title}, and it's open!", paint.red)]
+  if playback.latest_slide(now, tick) is some(slid) { return announcement(slid) }
+  if now.earned_today() == 0 and now.slides.all(each => not each.was_open()) {
+    [run("The lifts stand still, and the phone keeps ringing.")]
+  } else {
+    [run("The lifts are turning. Nothing to do now but watch.")]
   }
+}
 
-  if now.has_debris(slid.slope) {
-    return [strong("{slid.slope.title} lets go again, above the debris.")]
+fn announcement(slid: Slide) -> List<Run> {
+  name = slid.slope.title
+  match slid.cause {
+    :day(:open) => [strong("AVALANCHE on {name}, and it's open!", paint.red)]
+    :day(:closed) => [strong("{name} lets go, behind your closure.")]
+    :day(:buried) => [strong("{name} lets go again, above the debris.")]
+    :charge(_) => [strong("The charge goes off, and {name} lets go!")]
   }
-
-  [strong("{slid.slope.title} lets go, behind your closure.")]
 }
 
 fn evening(now: Season) -> List<Run> {
@@ -118,7 +116,7 @@ fn evening(now: Season) -> List<Run> {
   [
     strong(
       "{slides} today.",
-      if now.slides.any(slid => slid.was_open) { paint.red } else { paint.white },
+      if now.slides.any(slid => slid.was_open()) { paint.red } else { paint.white },
     ),
     run(
       " The runs took {dollars(now.earned_today())}, and closures cost {dollars(now.forgone_today())}."

@@ -13,7 +13,7 @@ fn check_day(edit state: App) -> List<Closer> {
     state.carry_on()
     now = state.season
     is_buried = now.charge_slides().any(first => first.slope == slid.slope and first.depth() >= 60)
-    closer: Closer = match (now.open[Int(slid.slope)], is_buried) {
+    closer: Closer = match (now.is_set_open[Int(slid.slope)], is_buried) {
       (true, false) => :nobody
       (false, false) => :player
       (true, true) => :debris
