@@ -98,7 +98,7 @@ spec fn reports_reached(screen: Screen, now: Season) -> Int {
 }
 
 // How many slides came before today's lifts started, counting the charges'.
-spec fn earlier_slides(now: Season) -> Int { now.past_slides.size + now.charge_slides().size }
+spec fn earlier_slides(now: Season) -> Int { now.all_slides.size - now.slides.size }
 
 // How many of the whole season's slides have been on the screen.
 spec fn slides_reached(screen: Screen, now: Season) -> Int {

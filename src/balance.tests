@@ -49,7 +49,7 @@ fn touchy_sugar(dug: Pit) -> Layer? {
 }
 
 fn has_lost(now: Season, slope: Slope, layer: Layer) -> Bool {
-  now.past_slides.any(slid => slid.slope == slope and slid.layer().matches(layer))
+  now.all_slides.any(slid => slid.slope == slope and slid.layer().matches(layer))
 }
 
 fn pits_point_to(now: Season, slope: Slope) -> Bool {
@@ -64,7 +64,7 @@ fn pits_point_to(now: Season, slope: Slope) -> Bool {
 fn weather_points_to(now: Season, slope: Slope, load: Int) -> Bool {
   recent = now.log().last_items(3).map(day => day.on(slope))
   recent.sum(got => got.snow + got.rain + got.drift) >= load
-    and not now.past_slides.any(slid => slid.slope == slope and now.day - slid.day <= 3)
+    and not now.all_slides.any(slid => slid.slope == slope and now.day - slid.day <= 3)
 }
 
 // Either aim saves its charges for the runs that pay best.
@@ -81,10 +81,8 @@ fn fire_charges(edit now: Season, aim: Aim) {
 
 // Pits on a slope that a charge has cleared look sound, while those like it still have the layer.
 fn may_have_lost_layer(now: Season, slope: Slope) -> Bool {
-  recent = now.past_slides.filter(slid => slid.is_from_charge() and now.day - slid.day <= 2)
-  (recent + now.charge_slides()).any(
-    slid => slid.slope.is_like(slope) and not has_lost(now, slope, slid.layer())
-  )
+  recent = now.all_slides.filter(slid => slid.is_from_charge() and now.day - slid.day <= 2)
+  recent.any(slid => slid.slope.is_like(slope) and not has_lost(now, slope, slid.layer()))
 }
 
 fn looks_safe_after_charges(now: Season, slope: Slope) -> Bool {

@@ -77,13 +77,6 @@ fn is_relevant(dug: Pit, slid: Slide) -> Bool {
   slid.day - dug.day < recent_days and (dug.slope == slid.slope or dug.slope.is_like(slid.slope))
 }
 
-// The day's own slides come all together, after the charges'.
-fn slides_before(now: Season, slid: Slide) -> List<Slide> {
-  at_dawn = now.charge_slides()
-  count = at_dawn.find(slid) else at_dawn.size
-  now.past_slides + at_dawn[..count]
-}
-
 // `slid` is one of today's slides, which may be a charge's.
 pub fn gather(now: Season, slid: Slide) -> Clues {
   recent = now.log().last_items(recent_days).map(day => day.on(slid.slope))
@@ -95,8 +88,7 @@ pub fn gather(now: Season, slid: Slide) -> Clues {
     pits: pits
       .sorted_by(dug => (-dug.day, dug.slope != slid.slope, dug.is_gone))
       .map(dug => PitClue { dug, finding: finding(dug, slid) }),
-    earlier_slide: slides_before(now, slid)
-      .last_where(other => other.layer().matches(slid.layer())),
+    earlier_slide: now.slides_before(slid).last_where(other => other.layer().matches(slid.layer())),
     charge: if slid.is_from_charge() { none } else { now.charge_on(slid.slope) },
   }
 }

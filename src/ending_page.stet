@@ -38,9 +38,8 @@ fn line(label: Str, value: Str) -> Paragraph { [run(label.pad_end(10), paint.gra
 
 pub fn text(now: Season) -> List<Paragraph> {
   Letter { title, color, body } = letter(now.verdict())
-  every_slide = now.past_slides + now.charge_slides() + now.slides
-  slides = every_slide.filter(slid => not slid.is_from_charge())
-  brought_down = (every_slide.size - slides.size).with_noun("slide", "slides")
+  slides = now.all_slides.filter(slid => not slid.is_from_charge())
+  brought_down = (now.all_slides.size - slides.size).with_noun("slide", "slides")
   on_open_runs = slides.count(slid => slid.was_open())
   [
     [strong(title, color)],

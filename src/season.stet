@@ -39,8 +39,8 @@ pub type Season {
   pub readonly charges: List<Charge> = [],  // Today's.
   pub readonly slides: List<Slide> = [],    // Today's, once the lifts have started.
   pub readonly past_pits: List<Pit> = [],
-  pub readonly past_slides: List<Slide> = [],  // These include the charges' slides.
-  pub readonly charges_fired: Size = 0,        // All season.
+  pub readonly all_slides: List<Slide> = [],  // All season, in order, by charges and by days.
+  pub readonly charges_fired: Size = 0,       // All season.
   pub readonly income: Int = 0,
   pub readonly full_income: Int = 0,  // What the runs would have earned with no closures or slides.
   pub readonly strikes: Int = 0,
@@ -70,10 +70,10 @@ pub type Season {
   claim every method except [sleep, fire] { @snow == old @snow and @charges == old @charges }
   // A charge that has been fired never comes back.
   claim every method except [fire] { @charges_fired == old @charges_fired }
-  // Only the night changes the date or the record of earlier days.
-  claim every method except [sleep] {
-    @day == old @day and @past_slides == old @past_slides and @past_pits == old @past_pits
-  }
+  // Only the night changes the date or the record of earlier days' pits.
+  claim every method except [sleep] { @day == old @day and @past_pits == old @past_pits }
+  // Only a charge or a day adds to the record of slides.
+  claim every method except [fire, start_lifts] { @all_slides == old @all_slides }
   // Until then, a pit that has been dug still counts.
   claim every method except [sleep] {
     @pits.size >= (old @pits).size and every at, dug in old @pits { @pits[at].slope == dug.slope }
@@ -175,8 +175,14 @@ pub fn Season.charge_on(self, slope: Slope) -> read Charge? {
 // The slide that this morning's charge on the slope brought down.
 pub fn Season.charge_slide_on(self, slope: Slope) -> Slide? { (try @charge_on(slope)).slid }
 
-// This morning's, in the order that they were fired.
+// This morning's, in the order that they were fired. They're in `all_slides` too.
 pub fn Season.charge_slides(self) -> List<Slide> { @charges.filter_map(fired => fired.slid) }
+
+// The slides that came before one of today's. A day's own come all together, after its charges'.
+pub fn Season.slides_before(self, slid: Slide) -> [Slide] {
+  first = if slid.is_from_charge() { slid } else { @slides[0] }
+  @all_slides[..@all_slides.find(first) else panic("every slide is on record")]
+}
 
 pub type Refusal = none_left | none_left_today | already_fired
 
@@ -196,6 +202,13 @@ pub fn Season.fire(edit self, slope: Slope) -> Refusal? {
   claim if result is none {
     @charges_fired == old @charges_fired + 1
       and @charges == old @charges + [slide.fire(slope, @day, (old @snow)[Int(slope)])]
+  }
+
+  // Its slide goes on record.
+  claim if result is none and @charges.last()?.slid is some(slid) {
+    @all_slides == old @all_slides + [slid]
+  } else {
+    @all_slides == old @all_slides
   }
 
   // The slope loses the first layer to pop by tap 6 and all above it, and its pit. Nothing else
@@ -224,6 +237,7 @@ pub fn Season.fire(edit self, slope: Slope) -> Refusal? {
   if fired.slid is some(slid) {
     @snow[Int(slope)] = slid.snow_left()
     @pits = @pits.map(dug => Pit { ..dug, is_gone: dug.is_gone or dug.slope == slope })
+    @all_slides.push(slid)
   }
 
   @charges.push(fired)
@@ -359,7 +373,8 @@ pub fn Season.start_lifts(edit self) {
     @slide_on(slope) == (old self).release(slope, @run_state(slope))
   }
 
-  // No slide is reported or paid for twice.
+  // Each goes on record, and none is reported or paid for twice.
+  claim @all_slides == old @all_slides + @slides
   claim every slope: Slope { @slides.count(slid => slid.slope == slope) <= 1 }
 
   // The day adds exactly the takings of the open runs that didn't slide.
@@ -396,6 +411,7 @@ pub fn Season.start_lifts(edit self) {
 
   @full_income += Slope.all.sum(slope => @takings(slope))
   (@phase, @slides) = (:evening, @todays_slides())
+  @all_slides.extend(@slides)
   @income += @earned_today()
   @strikes += total_strikes(@slides)
 
@@ -440,7 +456,6 @@ pub fn Season.sleep(edit self) {
   claim @day == old @day + 1 and @phase is :dawn and @pits.is_empty()
   claim @is_set_open == old @is_set_open
   claim @charges.is_empty() and @past_pits == old @past_pits + old @pits
-  claim @past_slides == old @past_slides + (old self).charge_slides() + old @slides
 
   // Each slope keeps what the day left there, and gets its own share of the log's newest entry.
   claim every slope: Slope {
@@ -465,10 +480,9 @@ pub fn Season.sleep(edit self) {
     packs[Int(slope)].weather(tomorrow, @winter[tomorrow].on(slope))
   }
 
-  @past_slides.append(@charge_slides())
-  @past_slides.append(replace(edit @slides, []))
   @past_pits.append(replace(edit @pits, []))
   @charges.clear()
+  @slides.clear()
   (@day, @phase, @snow) = (tomorrow, :dawn, packs)
 }
 

@@ -65,7 +65,7 @@ test "the next morning has fresh pits, and the snow that the slide left" {
   expect season.dig(:icebox)
   season.start_lifts()
   season.sleep()
-  expect season.pits_left() == 3 and season.past_pits.size == 1 and season.past_slides.size == 1
+  expect season.pits_left() == 3 and season.past_pits.size == 1 and season.all_slides.size == 1
   expect season.dig(:icebox) and season.pits[0].column.depth() == 30
 }
 
@@ -167,8 +167,18 @@ test "a charge takes the slab off an open run, for no strike, no money and no pi
   expect season.slides.is_empty() and season.strikes == 0 and season.income == 20_000
   season.sleep()
   expect season.charges.is_empty()
-    and season.past_slides.map(slid => slid.is_from_charge()) == [true]
+    and season.all_slides.map(slid => slid.is_from_charge()) == [true]
   expect season.dig(:icebox) and season.pits[0].column.depth() == 30
+}
+
+test "a slide is on record from the moment that it happens, in order" {
+  var season = Season.new(12)
+  expect season.fire(:cornice_bowl) is none and season.fire(:last_light) is none
+  expect season.all_slides.map(slid => slid.slope) == [:cornice_bowl]
+  season.start_lifts()
+  expect season.all_slides.map(slid => slid.slope) == [:cornice_bowl, :icebox, :larch_glades]
+  expect season.slides_before(season.all_slides[0]).is_empty()
+  expect season.slides_before(season.slides[each(0, 1)]) == season.charge_slides()
 }
 
 test "a charge's slide takes the pit, which still counts, and a new one shows what's left" {

@@ -79,7 +79,7 @@ fn slope_facts(now: Season, slope: Slope) -> List<Run> {
     runs.extend([run(label, paint.gray), column.pit_tag(dug)])
   }
 
-  if (now.past_slides + now.charge_slides()).last_where(slid => slid.slope == slope) is some(slid) {
+  if now.all_slides.last_where(slid => slid.slope == slope) is some(slid) {
     runs.push(run("  slid {calendar.date(slid.day)}", paint.gray))
   }
 

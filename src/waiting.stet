@@ -65,9 +65,8 @@ pub fn play(edit now: Season) -> Wait {
     not now.slides.is_empty() or now.is_over()
   }
 
-  // No day that it leaves behind had a slide, unless the player's own charge set that off.
-  claim now.past_slides.size + now.charge_slides().size
-    == (old now).past_slides.size + (old now).charge_slides().size
+  // No day that it leaves behind had a slide of its own, and it fires no charge.
+  claim now.all_slides == (old now).all_slides + now.slides
   claim now.charges.size <= (old now).charges.size
 
   var wait = Wait {}

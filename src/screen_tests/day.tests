@@ -61,7 +61,7 @@ test "the verdict counts charges and their slides apart, up to the last morning'
   expect game.state.season.charge_slides().size == 1
   _ = game.press("s")
   now = copy game.state.season
-  by_days = now.past_slides.size - 1 + now.slides.size
+  by_days = now.all_slides.size - 2
   screen = game.play_out()
   expect screen.contains("Charges   4 fired, which brought down 2 slides")
   expect screen.contains("0 on open runs, and {by_days} on closed ones")

@@ -62,7 +62,7 @@ test "the log marks only days whose weather on that slope could make the layer" 
   var game = Game.new(seed, (80, 90))
   game.close_until(calendar.date(morning))
   now = copy game.state.season
-  has_slid = now.past_slides.any(slid => slid.slope == slope)
+  has_slid = now.all_slides.any(slid => slid.slope == slope)
   var screen = game.press("{slope.number()}d")
   for layer in game.state.pit().column.layers.reversed() {
     marked = marked_dates(screen)
