@@ -33,8 +33,8 @@ fn looks_safe(now: Season, slope: Slope) -> Bool {
   worst = now.worst_jolt(slope)
   if now.pit_on(slope) is some(own) { return pop_tap(own) > worst }
 
-  yesterday = now.past_pits.last_items(season.pits_per_morning)
-  now.pits.all(dug => not dug.slope.is_like(slope) or not warns_neighbors(dug, worst))
+  yesterday = now.past_pits().last_items(season.pits_per_morning)
+  now.pits().all(dug => not dug.slope.is_like(slope) or not warns_neighbors(dug, worst))
     and yesterday.all(dug => dug.slope != slope or pop_tap(dug) > worst)
 }
 
@@ -54,7 +54,7 @@ fn has_lost(now: Season, slope: Slope, layer: Layer) -> Bool {
 
 fn pits_point_to(now: Season, slope: Slope) -> Bool {
   if now.pit_on(slope) is some(own) { return touchy_sugar(own) is not none }
-  now.pits.any(dug => {
+  now.pits().any(dug => {
     dug.slope.is_like(slope)
       and touchy_sugar(dug) is some(layer)
       and not has_lost(now, slope, layer)
@@ -91,7 +91,7 @@ fn looks_safe_after_charges(now: Season, slope: Slope) -> Bool {
       and (now.pit_on(slope) is not none or not may_have_lost_layer(now, slope))
 
   // Only the warnings about older layers still count.
-  now.pits.filter(dug => dug.slope == slope or dug.slope.is_like(slope)).all(dug => {
+  now.pits().filter(dug => dug.slope == slope or dug.slope.is_like(slope)).all(dug => {
     dug.breaks().all(found => {
       found.tap > now.worst_jolt(slope)
         or dug.column.layers[found.layer].last_day >= slid.layer().first_day
@@ -175,7 +175,7 @@ fn survey(seed: Int) -> List<List<Pit>> {
     mornings.push(Slope.all.map(slope => {
       var spare = copy now
       dig_and_tap(edit spare, slope)
-      spare.pits[0]
+      spare.pits()[0]
     }))
 
     now.start_lifts()

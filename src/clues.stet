@@ -80,7 +80,7 @@ fn is_relevant(dug: Pit, slid: Slide) -> Bool {
 // `slid` is one of today's slides, which may be a charge's.
 pub fn gather(now: Season, slid: Slide) -> Clues {
   recent = now.log().last_items(recent_days).map(day => day.on(slid.slope))
-  pits = (now.past_pits + now.pits).filter(dug => is_relevant(dug, slid))
+  pits = now.all_pits.filter(dug => is_relevant(dug, slid))
   Clues {
     snow: recent.sum(got => got.snow),
     rain: recent.sum(got => got.rain),

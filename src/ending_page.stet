@@ -54,7 +54,7 @@ pub fn text(now: Season) -> List<Paragraph> {
     line("Slides", "{on_open_runs} on open runs, and {slides.size - on_open_runs} on closed ones"),
     line("Charges", "{now.charges_fired} fired, which brought down {brought_down}"),
     line("Closures", "{now.closures}, of which {now.count_saves()} would have slid if open"),
-    line("Pits", "{now.past_pits.size + now.pits.size}"),
+    line("Pits", "{now.all_pits.size}"),
     line("Winter", "{now.seed}"),
   ]
 }

@@ -35,11 +35,11 @@ pub type Season {
   pub readonly phase: Phase = :dawn,
   // As the player set each run. Debris can still close one, which `run_state` allows for.
   pub readonly is_set_open: [Bool; slope_count] = [true; slope_count],
-  pub readonly pits: List<Pit> = [],        // Today's.
-  pub readonly charges: List<Charge> = [],  // Today's.
-  pub readonly slides: List<Slide> = [],    // Today's, once the lifts have started.
-  pub readonly past_pits: List<Pit> = [],
-  pub readonly all_slides: List<Slide> = [],  // All season, in order, by charges and by days.
+  pub readonly charges: List<Charge> = [],    // Today's.
+  pub readonly slides: List<Slide> = [],      // Today's, once the lifts have started.
+  pub readonly all_slides: List<Slide> = [],  // The season's so far, with the charges', in order.
+  pub readonly all_pits: List<Pit> = [],      // The season's so far, in order.
+  first_pit_today: Size = 0,                  // An index into `all_pits`.
   pub readonly charges_fired: Size = 0,       // All season.
   pub readonly income: Int = 0,
   pub readonly full_income: Int = 0,  // What the runs would have earned with no closures or slides.
@@ -47,16 +47,16 @@ pub type Season {
   pub readonly closures: Int = 0,  // One for each day that each run was closed.
   saves: Int = 0,                  // The closures of runs that would have slid if they'd been open.
 }
-  claim @winter.size == calendar.closing_day + 1
+  claim @winter.size == calendar.closing_day + 1 and @first_pit_today <= @all_pits.size
   // No layer comes from weather that hasn't happened yet.
   claim every slope: Slope { snow.is_older_than(@snow[Int(slope)].layers, @day + 1) }
-  // There's time for only three pits.
-  claim @pits.size <= 3
+  // There's time for only three pits a morning.
+  claim @pits().size <= 3 and every dug in @past_pits() { dug.day < @day }
   // There are 15 charges a winter, two a morning and one to a slope.
   claim @charges_fired <= 15 and @charges.size <= 2
   claim every slope: Slope { @charges.count(fired => fired.slope == slope) <= 1 }
   // A pit shows its slope's real snow, unless a charge has since brought that down.
-  claim every dug in @pits {
+  claim every dug in @pits() {
     dug.day == @day and (dug.is_gone or dug.column == @snow[Int(dug.slope)])
   }
   // A day's slide comes from that same snow, and says how its run really was.
@@ -71,12 +71,13 @@ pub type Season {
   // A charge that has been fired never comes back.
   claim every method except [fire] { @charges_fired == old @charges_fired }
   // Only the night changes the date or the record of earlier days' pits.
-  claim every method except [sleep] { @day == old @day and @past_pits == old @past_pits }
+  claim every method except [sleep] { @day == old @day and @past_pits() == (old self).past_pits() }
   // Only a charge or a day adds to the record of slides.
   claim every method except [fire, start_lifts] { @all_slides == old @all_slides }
-  // Until then, a pit that has been dug still counts.
+  // Until the night, a pit that has been dug still counts.
   claim every method except [sleep] {
-    @pits.size >= (old @pits).size and every at, dug in old @pits { @pits[at].slope == dug.slope }
+    @pits().size >= (old self).pits().size
+      and every at, dug in (old self).pits() { @pits()[at].slope == dug.slope }
   }
   // Nothing but the player's decision changes how a run is set.
   claim every method except [set_open] { @is_set_open == old @is_set_open }
@@ -96,7 +97,7 @@ spec fn snow_after(days: Int, log: [Weather], slope: Slope) -> Snowpack? {
 // Starts at dawn on opening day, with the snow that the autumn left.
 pub fn Season.new(seed: Int) -> Season {
   claim result.seed == seed and result.winter == weather.winter(seed)
-  claim result.day == calendar.opening_day and result.phase is :dawn and result.pits.is_empty()
+  claim result.day == calendar.opening_day and result.phase is :dawn and result.pits().is_empty()
   claim result.income == 0 and result.full_income == 0 and result.strikes == 0
   claim result.charges_fired == 0 and result.charges.is_empty()
 
@@ -138,28 +139,39 @@ pub fn Season.log(self) -> [Weather] {
   @winter[..@day + 1]
 }
 
-pub fn Season.pits_left(self) -> Int { pits_per_morning - @pits.size }
+// Today's, including any that a charge took.
+pub fn Season.pits(self) -> [Pit] {
+  claim @past_pits() + result == @all_pits
+
+  @all_pits[@first_pit_today..]
+}
+
+pub fn Season.past_pits(self) -> [Pit] { @all_pits[..@first_pit_today] }
+
+pub fn Season.pits_left(self) -> Int { pits_per_morning - @pits().size }
 
 pub fn Season.pit_on(self, slope: Slope) -> read Pit? {
-  @pits.first_where(dug => dug.stands_on(slope))
+  @pits().first_where(dug => dug.stands_on(slope))
 }
 
 // Returns whether the slope now has a pit. Going back to one that's already dug takes no time.
 pub fn Season.dig(edit self, slope: Slope) -> Bool {
   require @phase is :dawn
-  claim result == @pits.any(dug => dug.slope == slope and not dug.is_gone)
-  claim if (old @pits).size < 3 { result }
+  claim result == @pits().any(dug => dug.slope == slope and not dug.is_gone)
+  claim if (old self).pits().size < 3 { result }
 
-  if @pits.any(dug => dug.stands_on(slope)) { return true }
+  if @pits().any(dug => dug.stands_on(slope)) { return true }
   if @pits_left() == 0 { return false }
-  @pits.push(Pit { slope, day: @day, column: @snow[Int(slope)] })
+  @all_pits.push(Pit { slope, day: @day, column: @snow[Int(slope)] })
   true
 }
 
 pub fn Season.tap(edit self, slope: Slope) {
   require @phase is :dawn
 
-  if @pits.find_where(dug => dug.stands_on(slope)) is some(at) { @pits[at].tap() }
+  if @pits().find_where(dug => dug.stands_on(slope)) is some(at) {
+    @all_pits[@first_pit_today + at].tap()
+  }
 }
 
 pub fn Season.charges_left(self) -> Int { charges_per_season - @charges_fired }
@@ -189,7 +201,7 @@ pub type Refusal = none_left | none_left_today | already_fired
 // Spends a charge on the slope, or returns why it can't.
 pub fn Season.fire(edit self, slope: Slope) -> Refusal? {
   require @phase is :dawn
-  claim @phase is :dawn and @pits.size == (old @pits).size
+  claim @phase is :dawn and @pits().size == (old self).pits().size
 
   // Only the three limits refuse a charge, and a refusal changes nothing.
   claim (result is none)
@@ -222,8 +234,8 @@ pub fn Season.fire(edit self, slope: Slope) -> Refusal? {
     }
   }
 
-  claim every at, dug in old @pits {
-    @pits[at] == Pit {
+  claim every at, dug in (old self).pits() {
+    @pits()[at] == Pit {
       ..dug,
       is_gone: dug.is_gone or (result is none and dug.slope == slope and pop is not none),
     }
@@ -236,7 +248,10 @@ pub fn Season.fire(edit self, slope: Slope) -> Refusal? {
   fired = slide.fire(slope, @day, @snow[Int(slope)])
   if fired.slid is some(slid) {
     @snow[Int(slope)] = slid.snow_left()
-    @pits = @pits.map(dug => Pit { ..dug, is_gone: dug.is_gone or dug.slope == slope })
+    for edit dug in @all_pits[@first_pit_today..] {
+      if dug.slope == slope { dug.is_gone = true }
+    }
+
     @all_slides.push(slid)
   }
 
@@ -366,7 +381,7 @@ fn total_strikes(slides: [Slide]) -> Int {
 // Plays out the day.
 pub fn Season.start_lifts(edit self) {
   require @phase is :dawn
-  claim @phase is :evening and @is_set_open == old @is_set_open and @pits == old @pits
+  claim @phase is :evening and @is_set_open == old @is_set_open and @pits() == (old self).pits()
 
   // Each slope has the slide that its snow and the day's jolt give it, and no other.
   claim every slope: Slope {
@@ -393,7 +408,7 @@ pub fn Season.start_lifts(edit self) {
   // A pit can be trusted. If its slope slides, then tapping as far as the day's worst jolt made it
   // pop on the layer that failed.
   claim every slid in @slides {
-    every dug in @pits {
+    every dug in @pits() {
       if dug.slope == slid.slope and not dug.is_gone and dug.taps >= @worst_jolt(dug.slope) {
         dug.seen(slid.failure.layer) == slid.failure and slid.failure.pops
       }
@@ -402,7 +417,7 @@ pub fn Season.start_lifts(edit self) {
 
   // If a pit has popped at all, a slide there fails on that very break, and so is of that size.
   claim every slid in @slides {
-    every dug in @pits {
+    every dug in @pits() {
       if dug.slope == slid.slope and not dug.is_gone and dug.first_pop() is some(pop) {
         pop == slid.failure
       }
@@ -453,9 +468,9 @@ spec fn Season.snow_at_dusk(self, slope: Slope) -> Snowpack {
 // Moves on to the next dawn, by way of the day's slides and the night's weather.
 pub fn Season.sleep(edit self) {
   require @phase is :evening and not @is_over()
-  claim @day == old @day + 1 and @phase is :dawn and @pits.is_empty()
+  claim @day == old @day + 1 and @phase is :dawn and @pits().is_empty()
   claim @is_set_open == old @is_set_open
-  claim @charges.is_empty() and @past_pits == old @past_pits + old @pits
+  claim @charges.is_empty() and @all_pits == old @all_pits
 
   // Each slope keeps what the day left there, and gets its own share of the log's newest entry.
   claim every slope: Slope {
@@ -480,7 +495,7 @@ pub fn Season.sleep(edit self) {
     packs[Int(slope)].weather(tomorrow, @winter[tomorrow].on(slope))
   }
 
-  @past_pits.append(replace(edit @pits, []))
+  @first_pit_today = @all_pits.size
   @charges.clear()
   @slides.clear()
   (@day, @phase, @snow) = (tomorrow, :dawn, packs)

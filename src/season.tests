@@ -18,7 +18,7 @@ test "a tap goes to that slope's pit, if it has one" {
   expect season.dig(:icebox) and season.dig(:solarium)
   season.tap(:solarium)
   season.tap(:gale_ridge)
-  expect season.pits.map(dug => dug.taps) == [0, 1]
+  expect season.pits().map(dug => dug.taps) == [0, 1]
 }
 
 // Opening day, with solid snow everywhere but Icebox, which has this much slab on rotten sugar.
@@ -65,8 +65,8 @@ test "the next morning has fresh pits, and the snow that the slide left" {
   expect season.dig(:icebox)
   season.start_lifts()
   season.sleep()
-  expect season.pits_left() == 3 and season.past_pits.size == 1 and season.all_slides.size == 1
-  expect season.dig(:icebox) and season.pits[0].column.depth() == 30
+  expect season.pits_left() == 3 and season.all_pits.size == 1 and season.all_slides.size == 1
+  expect season.dig(:icebox) and season.pits()[0].column.depth() == 30
 }
 
 test "a slide on a closed run takes its snow too" {
@@ -75,7 +75,7 @@ test "a slide on a closed run takes its snow too" {
   season.start_lifts()
   expect season.slides.map(slid => slid.was_open()) == [false]
   season.sleep()
-  expect season.dig(:icebox) and season.pits[0].column.layers.map(layer => layer.depth) == [30]
+  expect season.dig(:icebox) and season.pits()[0].column.layers.map(layer => layer.depth) == [30]
 }
 
 // This uses only what a player can see: the log, the slides and the pits.
@@ -86,7 +86,7 @@ test "every morning's pit is what the log and the slides left on its slope" (
   var season = Season.new(seed), expected = Snowpack {}
   for day, report in season.log() { expected.weather(day, report.on(slope)) }
   loop {
-    expect season.dig(slope) and season.pits[0].column == expected
+    expect season.dig(slope) and season.pits()[0].column == expected
 
     // The run is open whenever a slide wouldn't end the season.
     close_every_run(edit season)
@@ -168,7 +168,7 @@ test "a charge takes the slab off an open run, for no strike, no money and no pi
   season.sleep()
   expect season.charges.is_empty()
     and season.all_slides.map(slid => slid.is_from_charge()) == [true]
-  expect season.dig(:icebox) and season.pits[0].column.depth() == 30
+  expect season.dig(:icebox) and season.pits()[0].column.depth() == 30
 }
 
 test "a slide is on record from the moment that it happens, in order" {
@@ -188,7 +188,7 @@ test "a charge's slide takes the pit, which still counts, and a new one shows wh
   expect season.pit_on(:icebox) is none and season.pit_on(:solarium) is not none
   expect season.pits_left() == 1 and season.dig(:icebox) and season.pits_left() == 0
   season.tap(:icebox)
-  expect season.pits.map(dug => (dug.column.depth(), dug.taps)) == [(65, 0), (80, 0), (30, 1)]
+  expect season.pits().map(dug => (dug.column.depth(), dug.taps)) == [(65, 0), (80, 0), (30, 1)]
 }
 
 test "charges run out for a slope, for the morning and for the season" {

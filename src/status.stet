@@ -1,10 +1,11 @@
 // The header, and the line of news under the map.
 import extra/tui { Frame, Run }
 import ./app { App }
-import ./calendar
+import ./calendar { Day }
 import ./column
 import ./mountain { Slope }
 import ./paint { dollars, run, strong }
+import ./pit { Pit }
 import ./pit_page
 import ./playback { Tick }
 import ./report_page
@@ -71,12 +72,10 @@ fn slope_facts(now: Season, slope: Slope) -> List<Run> {
   ]
 
   // A pit that still stands has its reading on the sign.
-  if now.pits.last_where(dug => dug.slope == slope and dug.is_gone) is some(dug) {
-    runs.extend([run("  before charge: ", paint.gray), column.pit_tag(dug)])
-  } else if now.past_pits.last_where(dug => dug.slope == slope) is some(dug) {
-    date = calendar.date(dug.day)
-    label = if dug.is_gone { "  {date} pre-charge " } else { "  dug {date}: " }
-    runs.extend([run(label, paint.gray), column.pit_tag(dug)])
+  last_pit =
+    now.all_pits.last_where(dug => dug.slope == slope and (dug.day < now.day or dug.is_gone))
+  if last_pit is some(dug) {
+    runs.extend([run(pit_label(dug, now.day), paint.gray), column.pit_tag(dug)])
   }
 
   if now.all_slides.last_where(slid => slid.slope == slope) is some(slid) {
@@ -84,6 +83,12 @@ fn slope_facts(now: Season, slope: Slope) -> List<Run> {
   }
 
   runs
+}
+
+fn pit_label(dug: Pit, today: Day) -> Text {
+  if dug.day == today { return "  before charge: " }
+  date = calendar.date(dug.day)
+  if dug.is_gone { "  {date} pre-charge " } else { "  dug {date}: " }
 }
 
 fn radio(now: Season, tick: Tick) -> List<Run> {

@@ -23,7 +23,7 @@ test "while the day plays, the line under the map says whether the lifts are tur
 
 test "nothing can be dug, opened or closed once the lifts have started" {
   var game = Game.new(quiet_start)
-  expect not game.press("sdC").contains("CLOSED") and game.state.season.pits.is_empty()
+  expect not game.press("sdC").contains("CLOSED") and game.state.season.pits().is_empty()
 }
 
 test "a slide isn't given away before it happens" {
