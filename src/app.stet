@@ -12,11 +12,11 @@ import ./waiting { Wait }
 
 pub type Screen =
   | map
-  | pit(cursor: Size)  // The selected slope's pit, and the layer that's pointed at.
-  | blast(Tick)        // The slide that a charge has just brought down,
-  | blast_report       // and its report.
-  | day(Tick)          // It stops at the last tick, until the player moves on.
-  | report(Size)       // One of today's slides.
+  | pit(cursor: Size)   // The selected slope's pit, and the layer that's pointed at.
+  | charge_slide(Tick)  // The slide that a charge has just brought down,
+  | charge_report       // and its report.
+  | day(Tick)           // It stops at the last tick, until the player moves on.
+  | report(Size)        // One of today's slides.
   | ending
 
 // Either of these covers the screen, and holds up the day, until it's dismissed.
@@ -32,7 +32,7 @@ pub type App {
   ended_wait: Wait? = none,  // Today's slides ended it, and it's summed up after their reports.
 }
   // Decisions are offered only at dawn.
-  claim (@screen is :map | :pit(_) | :blast(_) | :blast_report) == (@season.phase is :dawn)
+  claim (@screen is :map | :pit(_) | :charge_slide(_) | :charge_report) == (@season.phase is :dawn)
   claim if @screen is :report(at) { at < @season.slides.size }
   claim if @screen is :ending { @season.is_over() }
   claim if @ended_wait is some(wait) { @screen is :report(_) | :ending and wait.days >= 1 }
@@ -41,7 +41,7 @@ pub type App {
   claim every pub method except [replay_winter, next_winter] {
     slides_reached(@screen, @season)
       <= slides_reached(old @screen, old @season)
-        + (if @screen is :report(_) | :blast(_) { 1 } else { 0 })
+        + (if @screen is :report(_) | :charge_slide(_) { 1 } else { 0 })
   }
   // They come one at a time, and the next dawn or the verdict waits for the last. Only a wait can
   // leave a day from its dawn.
@@ -55,14 +55,14 @@ pub type App {
   }
   // Nor is a charge's. Its slide goes on the screen at once, and only its report can follow that.
   claim every pub method {
-    if old @screen is :blast(_) {
-      @screen is :blast(_) | :blast_report and @season == old @season
+    if old @screen is :charge_slide(_) {
+      @screen is :charge_slide(_) | :charge_report and @season == old @season
     }
   }
   claim every pub method {
     if @season.charges.size > (old @season).charges.size
         and @season.charges.last()?.slid is not none {
-      @screen is :blast(_)
+      @screen is :charge_slide(_)
     }
   }
   // Only Enter or `w` brings a report, and only Enter leaves one. If time could do either, a key
@@ -86,12 +86,12 @@ pub type App {
     }
   }
 
-spec fn is_report(screen: Screen) -> Bool { screen is :report(_) | :blast_report }
+spec fn is_report(screen: Screen) -> Bool { screen is :report(_) | :charge_report }
 
 // How many of today's slides have had their report on the screen.
 spec fn reports_reached(screen: Screen, now: Season) -> Int {
   match screen {
-    :map | :pit(_) | :blast(_) | :blast_report | :day(_) => 0
+    :map | :pit(_) | :charge_slide(_) | :charge_report | :day(_) => 0
     :report(at) => at + 1
     :ending => now.slides.size
   }
@@ -210,11 +210,11 @@ pub fn App.fire(edit self) {
   } else if @season.charges.last()?.slid is none {
     @notice = "Nothing moved on {@selected.title}. That's no all-clear."
   } else {
-    @screen = :blast(0)
+    @screen = :charge_slide(0)
   }
 }
 
-pub fn App.blast(self) -> Slide {
+pub fn App.charge_slide(self) -> Slide {
   @season.charges.last()?.slid else panic("a charge's slide is shown only after it's fired")
 }
 
@@ -261,12 +261,14 @@ fn summary(wait: Wait) -> Text {
 pub fn App.is_playing(self) -> Bool { @screen is :day(tick) and tick < playback.last_tick }
 
 pub fn App.is_animated(self) -> Bool {
-  @is_playing() or (@screen is :blast(tick) and tick < playback.last_blast_tick)
+  @is_playing() or (@screen is :charge_slide(tick) and tick < playback.last_slide_tick)
 }
 
 pub fn App.tick(edit self) {
   if @screen is :day(tick) and tick < playback.last_tick { @screen = :day(tick + 1) }
-  if @screen is :blast(tick) and tick < playback.last_blast_tick { @screen = :blast(tick + 1) }
+  if @screen is :charge_slide(tick) and tick < playback.last_slide_tick {
+    @screen = :charge_slide(tick + 1)
+  }
 }
 
 // How much of the day has been seen. It's none at dawn.
@@ -294,13 +296,13 @@ pub fn App.carry_on(edit self) {
     }
   }
 
-  claim if old @screen is :blast(_) { @screen is :blast_report }
-  claim if old @screen is :blast_report { @screen is :map and @season == old @season }
+  claim if old @screen is :charge_slide(_) { @screen is :charge_report }
+  claim if old @screen is :charge_report { @screen is :map and @season == old @season }
 
   match @screen {
     :map | :pit(_) | :ending => {}
-    :blast(_) => @screen = :blast_report
-    :blast_report => @screen = :map
+    :charge_slide(_) => @screen = :charge_report
+    :charge_report => @screen = :map
     :day(tick) if tick < playback.last_tick => @screen = :day(playback.last_tick)
     :day(_) => @report_from(0)
     :report(at) => @report_from(at + 1)

@@ -40,7 +40,7 @@ fn on_screen(edit state: App) {
   match state.screen {
     :map => on_map(edit state)
     :pit(_) => in_pit(edit state)
-    :blast(_) | :blast_report | :day(_) | :report(_) => watching(edit state)
+    :charge_slide(_) | :charge_report | :day(_) | :report(_) => watching(edit state)
     :ending => at_ending(edit state)
   }
 
@@ -131,7 +131,7 @@ pub fn hints(state: App) -> List<(Str, Str)> {
       ("Enter", "map"),
     ]
     :ending => [("n", "next winter"), ("r", "replay this one"), ("q", "quit")]
-    :blast(_) | :blast_report | :day(_) | :report(_) => [
+    :charge_slide(_) | :charge_report | :day(_) | :report(_) => [
       ("Enter", if state.is_animated() { "skip" } else { "carry on" }),
       ("q", "quit"),
     ]

@@ -198,7 +198,7 @@ fn draw_day(edit frame: Frame, now: Season, tick: Tick) {
 }
 
 // Draws the map at dawn, with the slide that a charge has just set off.
-pub fn draw_blast(edit frame: Frame, now: Season, slid: Slide, tick: Tick) {
+pub fn draw_charge_slide(edit frame: Frame, now: Season, slid: Slide, tick: Tick) {
   draw_ground(edit frame, 0.0)
   for earlier in now.charge_slides() {
     if earlier.slope != slid.slope { draw_slide(edit frame, earlier, 1.0) }

@@ -29,7 +29,7 @@ pub fn slide_progress(now: Season, slope: Slope, tick: Tick) -> F64? {
 }
 
 // A charge's slide starts at once, and lies still from this tick on.
-pub const last_blast_tick = slide_ticks - 1
+pub const last_slide_tick = slide_ticks - 1
 
 pub fn latest_slide(now: Season, tick: Tick) -> Slide? {
   now.slides.filter(slid => start_of(slid) <= tick).max_by(slid => start_of(slid))

@@ -55,8 +55,8 @@ pub fn news(state: App) -> List<Run> {
   match state.screen {
     :map => slope_facts(state.season, state.selected)
     :pit(_) => pit_page.reading(state.season, state.pit())
-    :blast(_) => announcement(state.blast())
-    :blast_report => report_page.outcome(state.blast())
+    :charge_slide(_) => announcement(state.charge_slide())
+    :charge_report => report_page.outcome(state.charge_slide())
     :day(tick) => if state.is_playing() { radio(state.season, tick) } else { evening(state.season) }
     :report(at) => report_page.outcome(state.season.slides[at])
     :ending => []

@@ -44,10 +44,10 @@ fn draw_body(edit body: Frame, state: App) {
       state,
       (edit left) => map.draw(edit left, now, state.selected, state.time()),
     )
-    :blast(tick) => beside_log(edit body, state, (edit left) => {
-      map.draw_blast(edit left, now, state.blast(), tick)
+    :charge_slide(tick) => beside_log(edit body, state, (edit left) => {
+      map.draw_charge_slide(edit left, now, state.charge_slide(), tick)
     })
-    :blast_report => report_page.draw(edit body, now, state.blast())
+    :charge_report => report_page.draw(edit body, now, state.charge_slide())
     :pit(cursor) => beside_log(edit body, state, (edit left) => {
       pit_page.draw(edit left, now, state.pit(), cursor)
     })

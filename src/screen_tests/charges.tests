@@ -9,7 +9,7 @@ test "a charge's slide plays and lies still, and Enter brings its report and the
   expect screen.contains("Icebox lets go!")
     and screen.contains("░")
     and screen.contains("Enter skip")
-  still = game.watch(playback.last_blast_tick)
+  still = game.watch(playback.last_slide_tick)
   expect still.contains("Icebox lets go!") and still.contains("Enter carry on")
   expect still.contains("▒") and not still.contains("░") and game.watch(100) == still
 
@@ -26,7 +26,7 @@ test "a charge's slide plays and lies still, and Enter brings its report and the
 }
 
 test "one Enter brings a charge's report, early or late, and it takes another to leave it" {
-  delay = each(1, playback.last_blast_tick * 100, 1000, 2100, 2150, 10_000)
+  delay = each(1, playback.last_slide_tick * 100, 1000, 2100, 2150, 10_000)
   var game = Game.new(12)
   _ = game.press("2b")
   _ = game.watch((delay - 1) / 100)
@@ -206,7 +206,7 @@ fn north_of_summit(screen: Str) -> List<Text> {
 test "a charge's slide covers its run's crosses until its report, and then lies under them" {
   var game = Game.new(12)
   _ = game.press("3b\r\r1b")
-  at_rest = game.watch(playback.last_blast_tick)
+  at_rest = game.watch(playback.last_slide_tick)
   expect north_of_summit(at_rest) == [
     "▒▒▒▒▒       ▒▒▒",
     " ▒▒▒▒      ▒×××",

@@ -95,7 +95,7 @@ test "no keys break the game, on a screen of any size" (
     if game.session.has_quit() { break }
 
     // Decisions and charges are offered only at dawn.
-    expect (game.state.screen is :map | :pit(_) | :blast(_) | :blast_report)
+    expect (game.state.screen is :map | :pit(_) | :charge_slide(_) | :charge_report)
       == (game.state.season.phase is :dawn)
   }
 }
