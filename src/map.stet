@@ -122,6 +122,7 @@ fn draw_slide(edit frame: Frame, slid: Slide, progress: F64) {
 
 const sign_width = 15
 
+// `time` is how much of the day has been seen, or none at dawn.
 fn draw_sign(edit frame: Frame, now: Season, slope: Slope, selected: Slope, time: Tick?) {
   (x, y) = trail(slope).sign
   (center, below) = cell_of(frame, Point { x, y })
@@ -173,16 +174,33 @@ fn draw_stock(edit frame: Frame, now: Season) {
   frame.put(left, frame.rows - 1, charges_left(now).pad_end(stock_width), paint.ink(paint.white))
 }
 
-// `time` is how much of the day has been seen, or none at dawn.
-pub fn draw(edit frame: Frame, now: Season, selected: Slope, time: Tick?) {
+// What's happening on the mountain, and how much of it has been seen.
+pub type Scene = dawn | charge_slide(Slide, Tick) | day(Tick)
+
+// Each thing is painted over those before it. So the slide that's being watched covers its run,
+// while one that a charge left earlier lies under its run's line, which shows whether that's open.
+pub fn draw(edit frame: Frame, now: Season, selected: Slope, scene: Scene) {
+  // A tiny terminal leaves the map no room. Painting it anyway would be safe, but wasted work.
   if frame.columns == 0 or frame.rows == 0 { return }
+
+  time: Tick? = if scene is :day(tick) { tick } else { none }
 
   // The light moves only on the hour, since each move repaints every cell of the map.
   hour = (time else 0) / playback.ticks_per_hour
   draw_ground(edit frame, F64(hour * playback.ticks_per_hour) / F64(playback.last_tick))
-  for slid in now.charge_slides() { draw_slide(edit frame, slid, 1.0) }
+  for slid in now.charge_slides() {
+    is_watched = scene is :charge_slide(watched, _) and watched.slope == slid.slope
+    if not is_watched { draw_slide(edit frame, slid, 1.0) }
+  }
+
   for slope in Slope.all { draw_trail(edit frame, slope, now.is_open(slope)) }
-  if time is some(tick) { draw_day(edit frame, now, tick) } else { draw_stock(edit frame, now) }
+  match scene {
+    :dawn => {}
+    :charge_slide(slid, tick) => draw_slide(edit frame, slid, playback.progress_after(tick))
+    :day(tick) => draw_day(edit frame, now, tick)
+  }
+
+  if time is none { draw_stock(edit frame, now) }
   for slope in Slope.all { draw_sign(edit frame, now, slope, selected, time) }
 }
 
@@ -195,17 +213,4 @@ fn draw_day(edit frame: Frame, now: Season, tick: Tick) {
       draw_skiers(edit frame, slope, if now.is_busy() { 4 } else { 2 }, tick)
     }
   }
-}
-
-// Draws the map at dawn, with the slide that a charge has just set off.
-pub fn draw_charge_slide(edit frame: Frame, now: Season, slid: Slide, tick: Tick) {
-  draw_ground(edit frame, 0.0)
-  for earlier in now.charge_slides() {
-    if earlier.slope != slid.slope { draw_slide(edit frame, earlier, 1.0) }
-  }
-
-  for slope in Slope.all { draw_trail(edit frame, slope, now.is_open(slope)) }
-  draw_slide(edit frame, slid, playback.progress_after(tick))
-  draw_stock(edit frame, now)
-  for slope in Slope.all { draw_sign(edit frame, now, slope, slid.slope, none) }
 }

@@ -39,14 +39,9 @@ fn draw_body(edit body: Frame, state: App) {
 
   now = state.season
   match state.screen {
-    :map | :day(_) => beside_log(
-      edit body,
-      state,
-      (edit left) => map.draw(edit left, now, state.selected, state.time()),
-    )
-    :charge_slide(tick) => beside_log(edit body, state, (edit left) => {
-      map.draw_charge_slide(edit left, now, state.charge_slide(), tick)
-    })
+    :map => draw_map(edit body, state, :dawn)
+    :day(tick) => draw_map(edit body, state, :day(tick))
+    :charge_slide(tick) => draw_map(edit body, state, :charge_slide(state.charge_slide(), tick))
     :charge_report => report_page.draw(edit body, now, state.charge_slide())
     :pit(cursor) => beside_log(edit body, state, (edit left) => {
       pit_page.draw(edit left, now, state.pit(), cursor)
@@ -54,6 +49,14 @@ fn draw_body(edit body: Frame, state: App) {
     :report(at) => report_page.draw(edit body, now, now.slides[at])
     :ending => draw_card(edit body, ending_page.text(now))
   }
+}
+
+fn draw_map(edit body: Frame, state: App, scene: map.Scene) {
+  beside_log(
+    edit body,
+    state,
+    (edit left) => map.draw(edit left, state.season, state.selected, scene),
+  )
 }
 
 const page_width = 76
