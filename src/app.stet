@@ -1,4 +1,6 @@
 // What the player is looking at, and what each of their actions does. Nothing here draws.
+part app_rules
+
 import ./calendar { Day }
 import ./handbook { Page }
 import ./mountain { Slope, slope_count }
@@ -26,7 +28,7 @@ pub type App {
   pub readonly season: Season,
   pub readonly selected: Slope = :raven_chute,
   pub readonly screen: Screen = :map,
-  pub overlay: Overlay? = none,
+  pub readonly overlay: Overlay? = none,
   pub readonly notice: Text = "",  // What the last key did, or why it seemed to do nothing.
   log_scroll: Size = 0,  // How many days back the weather log starts.
   ended_wait: Wait? = none,  // Today's slides ended it, and it's summed up after their reports.
@@ -36,74 +38,17 @@ pub type App {
   claim if @screen is :report(at) { at < @season.slides.size }
   claim if @screen is :ending { @season.is_over() }
   claim if @ended_wait is some(wait) { @screen is :report(_) | :ending and wait.days >= 1 }
-  // No report is skipped, however many days pass. An action gets past at most one slide, and only
-  // by putting it on the screen.
-  claim every pub method except [replay_winter, next_winter] {
-    slides_reached(@screen, @season)
-      <= slides_reached(old @screen, old @season)
-        + (if @screen is :report(_) | :charge_slide(_) { 1 } else { 0 })
-  }
-  // They come one at a time, and the next dawn or the verdict waits for the last. Only a wait can
-  // leave a day from its dawn.
+  // Every action keeps these rules, which are spelled out in app_rules.stet.
+  claim every pub method except [replay_winter, next_winter] { skips_no_slide(old self, self) }
   claim every pub method except [replay_winter, next_winter, wait] {
-    if @season.day == old @season.day and @screen is not :ending {
-      reports_reached(@screen, @season) <= reports_reached(old @screen, old @season) + 1
-    } else {
-      reports_reached(old @screen, old @season) == (old @season).slides.size
-        and (old @season).phase is :evening
-    }
+    finishes_the_day_first(old self, self)
   }
-  // Nor is a charge's. Its slide goes on the screen at once, and only its report can follow that.
-  claim every pub method {
-    if old @screen is :charge_slide(_) {
-      @screen is :charge_slide(_) | :charge_report and @season == old @season
-    }
-  }
-  claim every pub method {
-    if @season.charges.size > (old @season).charges.size
-        and @season.charges.last()?.slid is not none {
-      @screen is :charge_slide(_)
-    }
-  }
-  // Only Enter or `w` brings a report, and only Enter leaves one. If time could do either, a key
-  // that was meant for one screen could land on the next.
-  claim every pub method except [carry_on, wait] {
-    if is_report(@screen) or is_report(old @screen) {
-      @screen == old @screen and @season == old @season
-    }
-  }
-  // After a day with a slide, the player gets the next dawn to decide. An action runs the lifts
-  // only if they were deciding, and none of the days that it leaves behind had a slide of its own.
+  claim every pub method { shows_a_charge_and_then_its_report(old self, self) }
+  claim every pub method except [carry_on, wait] { leaves_reports_alone(old self, self) }
   claim every pub method except [replay_winter, next_winter] {
-    if waiting.last_played(@season) > waiting.last_played(old @season) {
-      old @screen is :map | :pit(_) and earlier_slides(@season) == earlier_slides(old @season)
-    }
+    passes_only_calm_dawns(old self, self)
   }
-  // Nothing carries the player past a dawn whose weather has turned.
-  claim every pub method except [replay_winter, next_winter] {
-    every day in old @season.day + 1..waiting.last_played(@season) + 1 {
-      waiting.is_calm(@season.log()[day])
-    }
-  }
-
-spec fn is_report(screen: Screen) -> Bool { screen is :report(_) | :charge_report }
-
-// How many of today's slides have had their report on the screen.
-spec fn reports_reached(screen: Screen, now: Season) -> Int {
-  match screen {
-    :map | :pit(_) | :charge_slide(_) | :charge_report | :day(_) => 0
-    :report(at) => at + 1
-    :ending => now.slides.size
-  }
-}
-
-// How many slides came before today's lifts started, counting the charges'.
-spec fn earlier_slides(now: Season) -> Int { now.all_slides.size - now.slides.size }
-
-// How many of the whole season's slides have been on the screen.
-spec fn slides_reached(screen: Screen, now: Season) -> Int {
-  earlier_slides(now) + reports_reached(screen, now)
-}
+  claim every pub method except [replay_winter, next_winter] { stops_after_a_slide(old self, self) }
 
 pub fn App.new(seed: Int) -> App { App { season: Season.new(seed) } }
 
@@ -115,6 +60,8 @@ pub fn App.select(edit self, slope: Slope) {
 
   (@selected, @screen) = (slope, :map)
 }
+
+pub fn App.set_overlay(edit self, overlay: Overlay?) { @overlay = overlay }
 
 pub fn App.clear_notice(edit self) { @notice.clear() }
 
@@ -280,24 +227,7 @@ pub fn App.time(self) -> Tick? {
 // Skips to the evening, or goes on from there through the slides' reports to the next dawn. A
 // charge's slide goes on to its report, and from there to the same dawn.
 pub fn App.carry_on(edit self) {
-  spec reached = reports_reached(old @screen, old @season)
-  claim if (old @season).phase is :evening and not (old self).is_playing() {
-    if reached < (old @season).slides.size {
-      @screen is :report(at)
-        and at == reached
-        and @season == old @season
-        and @ended_wait == old @ended_wait
-    } else if (old @season).is_over() {
-      @screen is :ending and @season == old @season
-    } else {
-      @screen is :map
-        and @season.day == old @season.day + 1
-        and waiting.step(old @season) == @season
-    }
-  }
-
-  claim if old @screen is :charge_slide(_) { @screen is :charge_report }
-  claim if old @screen is :charge_report { @screen is :map and @season == old @season }
+  claim carries_on(old self, self)
 
   match @screen {
     :map | :pit(_) | :ending => {}

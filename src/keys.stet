@@ -20,20 +20,20 @@ pub fn handle(edit state: App) {
 }
 
 fn in_handbook(edit state: App) {
-  if ui.is_pressed(:left) { state.overlay = :handbook(:basics) }
-  if ui.is_pressed(:right) { state.overlay = :handbook(:more) }
-  if ui.is_pressed(:enter) or ui.is_pressed(:escape) or typed('?') { state.overlay = none }
+  if ui.is_pressed(:left) { state.set_overlay(:handbook(:basics)) }
+  if ui.is_pressed(:right) { state.set_overlay(:handbook(:more)) }
+  if ui.is_pressed(:enter) or ui.is_pressed(:escape) or typed('?') { state.set_overlay(none) }
   if typed('q') { quit(edit state) }
 }
 
 // A season isn't saved, so leaving one that's under way takes a second key.
 fn quit(edit state: App) {
-  if state.has_progress() { state.overlay = :quit_question } else { ui.quit() }
+  if state.has_progress() { state.set_overlay(:quit_question) } else { ui.quit() }
 }
 
 fn asked_to_quit(edit state: App) {
   if typed('y') { ui.quit() }
-  if typed('n') or ui.is_pressed(:escape) { state.overlay = none }
+  if typed('n') or ui.is_pressed(:escape) { state.set_overlay(none) }
 }
 
 fn on_screen(edit state: App) {
@@ -44,7 +44,7 @@ fn on_screen(edit state: App) {
     :ending => at_ending(edit state)
   }
 
-  if typed('?') { state.overlay = :handbook(:basics) }
+  if typed('?') { state.set_overlay(:handbook(:basics)) }
   if typed('q') { quit(edit state) }
 }
 

@@ -40,7 +40,7 @@ fn run_on_screen(edit app: App) -> ui.Ending {
 fn main() -> u8 {
   options = cli.read<Options>("ski-patrol") catch e { return cli.report(e) }
   var app = App.new(options.seed else Random.below(random_seeds))
-  app.overlay = :handbook(:basics)
+  app.set_overlay(:handbook(:basics))
   ending = run_on_screen(edit app) catch e {
     return io.report(1, "ski-patrol: can't use the terminal: {e}")
   }
