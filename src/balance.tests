@@ -1,6 +1,6 @@
 // These tests play many whole seasons, to check that the game is fair and worth playing.
 import ./calendar
-import ./column
+import ./labels
 import ./mountain { Slope }
 import ./paint
 import ./pit { Pit }
@@ -221,7 +221,7 @@ type Sign = sound | early_pop | anything
 
 fn shows(dug: Pit, sign: Sign) -> Bool {
   match sign {
-    :sound => column.pit_tag(dug).style.color == paint.green
+    :sound => labels.pit_tag(dug).style.color == paint.green
     :early_pop => pop_tap(dug) <= 6
     :anything => true
   }

@@ -3,7 +3,6 @@ import extra/tui { Color, Frame, Run }
 import ./calendar
 import ./paint { run, strong }
 import ./pit { Break, Pit }
-import ./slide
 import ./snow { Grain, Snowpack }
 
 // Each grain has a texture as well as a color, for terminals that have no colors.
@@ -88,25 +87,4 @@ pub table swing_color(swing: pit.Swing) -> Color {
   :wrist    => paint.red
   :elbow    => paint.gold
   :shoulder => paint.green
-}
-
-// What a pit has shown so far, in a word or two.
-pub fn pit_tag(dug: Pit) -> Run {
-  // These two words are kept for snow that no day could set off.
-  claim if result.text == "solid" or result.text == "loose" {
-    pit.first_pop(dug.column, slide.worst_jolt) is none
-  }
-
-  if crumbled_early(dug) { return run("loose", paint.gold) }
-  if dug.first_pop() is some(pop) { return break_tag(pop) }
-  if dug.is_finished() { run("solid", paint.green) } else { run("held {dug.taps}", paint.gray) }
-}
-
-// A pit that only crumbled early is safe itself, but warns about slopes that have more slab. That
-// matters more than a pop which comes too late for any day to set it off.
-pub fn crumbled_early(dug: Pit) -> Bool {
-  is_safe = dug.taps >= slide.worst_jolt and pit.first_pop(dug.column, slide.worst_jolt) is none
-  is_safe and dug.breaks().any(found => {
-    found.tap <= slide.worst_jolt and dug.column.depth_above(found.layer) >= pit.slab_depth
-  })
 }

@@ -1,6 +1,6 @@
 // The trail map: the mountain, its runs and a sign for each.
-import extra/tui { Color, Frame, Run, Style }
-import ./column { pit_tag }
+import extra/tui { Color, Frame, Style }
+import ./labels
 import ./mountain { Slope }
 import ./paint
 import ./playback { Tick }
@@ -143,8 +143,8 @@ fn draw_sign(edit frame: Frame, now: Season, slope: Slope, selected: Slope, time
 
   frame.put(left, row, "{marker}{slope.number()} {slope.title.pad_end(sign_width - 3)}", style)
   frame.put(left, row + 1, " ".repeat(sign_width), paint.ink(paint.white))
-  frame.put_row(left + 1, row + 1, [status(now, slope)])
-  if now.pit_on(slope) is some(dug) { frame.put_row(left + 8, row + 1, [pit_tag(dug)]) }
+  frame.put_row(left + 1, row + 1, [labels.run_tag(now, slope)])
+  if now.pit_on(slope) is some(dug) { frame.put_row(left + 8, row + 1, [labels.pit_tag(dug)]) }
 
   // A charge adds a line under the sign, or over it at the foot of the map.
   if now.charge_on(slope) is some(fired) {
@@ -154,24 +154,17 @@ fn draw_sign(edit frame: Frame, now: Season, slope: Slope, selected: Slope, time
   }
 }
 
-pub fn status(now: Season, slope: Slope) -> Run {
-  match now.run_state(slope) {
-    :open => paint.run("open", paint.green)
-    :closed => paint.strong("CLOSED", paint.red)
-    :buried => paint.strong("DEBRIS", paint.red)
-  }
-}
-
-pub fn charges_left(now: Season) -> Text {
-  "{now.charges_left_today()} today, {now.charges_left()} total"
-}
-
 const stock_width = 17
 
 fn draw_stock(edit frame: Frame, now: Season) {
   left = frame.columns - stock_width
   frame.put(left, frame.rows - 2, "charges left".pad_end(stock_width), paint.ink(paint.gray))
-  frame.put(left, frame.rows - 1, charges_left(now).pad_end(stock_width), paint.ink(paint.white))
+  frame.put(
+    left,
+    frame.rows - 1,
+    labels.charges_left(now).pad_end(stock_width),
+    paint.ink(paint.white),
+  )
 }
 
 // What's happening on the mountain, and how much of it has been seen.

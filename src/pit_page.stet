@@ -2,7 +2,7 @@
 import extra/tui { Frame, Run }
 import ./calendar
 import ./column
-import ./map
+import ./labels
 import ./mountain { Slope }
 import ./paint { Paragraph, run, strong }
 import ./pit { Pit, Swing }
@@ -13,7 +13,7 @@ pub fn draw(edit frame: Frame, now: Season, dug: Pit, cursor: Size) {
   frame.put_row(1, 0, [
     strong("Pit on {dug.slope.title}"),
     run("  {dug.column.depth()} cm to the ground  ", paint.gray),
-    map.status(now, dug.slope),
+    labels.run_tag(now, dug.slope),
   ])
   frame.put_row(1, 1, tap_meter(dug))
 
@@ -21,7 +21,7 @@ pub fn draw(edit frame: Frame, now: Season, dug: Pit, cursor: Size) {
   paint.write(edit frame, 1, 2, frame.columns - 2, warning)
   row = 2 + paint.height(warning, frame.columns - 2)
   frame.put(2, row, "cm", paint.ink(paint.gray))
-  stock = [run("charges left ", paint.gray), run(map.charges_left(now))]
+  stock = [run("charges left ", paint.gray), run(labels.charges_left(now))]
   frame.put_row(frame.columns - tui.row_width(stock) - 1, row, stock)
 
   var below = paint.blank(frame.columns, frame.rows - row - 1)
@@ -84,7 +84,7 @@ pub fn reading(now: Season, dug: Pit) -> List<Run> {
     if dug.taps == 12 and danger is none { is_all_clear(result) }
   }
 
-  if column.crumbled_early(dug) { return [run(too_loose, paint.gold)] }
+  if slide.is_loose(dug) { return [run(too_loose, paint.gold)] }
   if dug.first_pop() is some(pop) {
     depth = dug.column.depth_above(pop.layer)
     return [

@@ -68,7 +68,7 @@ test "a pop that no day could set off doesn't hide the warning about similar slo
   layers = column_of([(:crust, 1, pop), (:settled, 40, 13), (:sugar, 5, 2), (:powder, 30, 13)])
   for taps in pop..=12 {
     dug = Pit { slope: :icebox, day: now.day, column: layers, taps }
-    expect column.pit_tag(dug).text == tag and words(reading(now, dug)).contains(says)
+    expect labels.pit_tag(dug).text == tag and words(reading(now, dug)).contains(says)
   }
 }
 
@@ -86,7 +86,7 @@ test "from tap 8 on, a pit warns about similar slopes exactly when it's weak and
       is_loose = upper <= 8 and lower > 8 and 20 <= cover < 40
       for taps in 8..=12 {
         dug = Pit { slope: :icebox, day: now.day, column: layers, taps }
-        expect (column.pit_tag(dug).text == "loose") == is_loose
+        expect (labels.pit_tag(dug).text == "loose") == is_loose
         expect words(reading(now, dug)).contains("A similar slope may have a slab.") == is_loose
       }
     }

@@ -2,7 +2,7 @@
 // the slope slides if its column would have popped by then.
 import ./calendar { Day }
 import ./mountain { Pitch, Slope }
-import ./pit { Break }
+import ./pit { Break, Pit }
 import ./snow { Layer, Snowpack }
 
 // No day is harder on a slope than the last tap from the elbow.
@@ -45,6 +45,15 @@ pub fn jolt(slope: Slope, run: RunState, is_busy: Bool, luck: Luck) -> Int {
     }) + (if run is :open and is_busy { 1 } else { 0 })
 
   pitch_jolt(slope.pitch) + traffic_jolt(run, is_busy) + luck
+}
+
+// Snow that only crumbled early is too loose to slide, but warns about slopes that have more slab.
+// That matters more than a pop which comes too late for any day to set it off.
+pub fn is_loose(dug: Pit) -> Bool {
+  is_safe = dug.taps >= worst_jolt and pit.first_pop(dug.column, worst_jolt) is none
+  is_safe and dug.breaks().any(found => {
+    found.tap <= worst_jolt and dug.column.depth_above(found.layer) >= pit.slab_depth
+  })
 }
 
 // A slide's size goes by the depth of its slab, in cm.

@@ -2,7 +2,7 @@
 import extra/tui { Frame, Run }
 import ./app { App }
 import ./calendar { Day }
-import ./column
+import ./labels
 import ./mountain { Slope }
 import ./paint { dollars, run, strong }
 import ./pit { Pit }
@@ -75,7 +75,7 @@ fn slope_facts(now: Season, slope: Slope) -> List<Run> {
   last_pit =
     now.all_pits.last_where(dug => dug.slope == slope and (dug.day < now.day or dug.is_gone))
   if last_pit is some(dug) {
-    runs.extend([run(pit_label(dug, now.day), paint.gray), column.pit_tag(dug)])
+    runs.extend([run(pit_label(dug, now.day), paint.gray), labels.pit_tag(dug)])
   }
 
   if now.all_slides.last_where(slid => slid.slope == slope) is some(slid) {
