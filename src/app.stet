@@ -174,7 +174,7 @@ pub fn App.start_lifts(edit self) {
 
 // Whether this is somewhere that a wait which began on that day may stop.
 spec fn App.has_waited_since(self, first_day: Int) -> Bool {
-  days = waiting.last_played(@season) + 1 - first_day
+  days = @season.last_played() + 1 - first_day
   1 <= days <= 7 and match @screen {
     :map => @ended_wait is none and (days == 7 or not waiting.is_calm(@season.log()[@season.day]))
     :report(at) => at == 0 and @ended_wait?.days == days

@@ -52,7 +52,7 @@ spec fn leaves_reports_alone(before: App, after: App) -> Bool {
 
 // Rule 11. No action plays a later day whose dawn had weather that turned.
 spec fn passes_only_calm_dawns(before: App, after: App) -> Bool {
-  every day in before.season.day + 1..waiting.last_played(after.season) + 1 {
+  every day in before.season.day + 1..after.season.last_played() + 1 {
     waiting.is_calm(after.season.log()[day])
   }
 }
@@ -60,7 +60,7 @@ spec fn passes_only_calm_dawns(before: App, after: App) -> Bool {
 // Rule 12. An action runs the lifts only if the player was deciding, and the only slides that it
 // adds are those of the day that it stops on.
 spec fn stops_after_a_slide(before: App, after: App) -> Bool {
-  if waiting.last_played(after.season) > waiting.last_played(before.season) {
+  if after.season.last_played() > before.season.last_played() {
     before.screen is :map | :pit(_)
       and after.season.all_slides == before.season.all_slides + after.season.slides
   }

@@ -450,6 +450,11 @@ pub fn Season.forgone_today(self) -> Int {
   Slope.all.filter(slope => not @is_open(slope)).sum(slope => @takings(slope))
 }
 
+// The last day on which the lifts have run.
+pub spec fn Season.last_played(self) -> Int {
+  if @phase is :evening { @day } else { @day - 1 }
+}
+
 pub fn Season.is_career_over(self) -> Bool { @strikes >= max_strikes }
 
 pub fn Season.is_over(self) -> Bool {

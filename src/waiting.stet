@@ -16,11 +16,6 @@ pub spec fn is_calm(entry: Weather) -> Bool {
   entry.wind <= 25 and entry.snowfall < 7 and (entry.snowfall == 0 or entry.temperature < 1)
 }
 
-// The last day on which the lifts have run.
-pub spec fn last_played(now: Season) -> Int {
-  if now.phase is :evening { now.day } else { now.day - 1 }
-}
-
 // What `s` makes of a dawn, and Enter of an evening, since a claim can't call a method that edits.
 pub fn step(now: Season) -> Season? {
   if now.is_over() { return none }
@@ -36,7 +31,7 @@ spec fn after_steps(steps: Int, start: Season) -> Season? {
 // Whether playing one day at a time, with no decisions, leads from that dawn to `now`. Each
 // day takes a step, and so does each night.
 pub spec fn plays_into(dawn: Season, now: Season) -> Bool {
-  after_steps(now.day + last_played(now) + 1 - 2 * dawn.day, dawn) == now
+  after_steps(now.day + now.last_played() + 1 - 2 * dawn.day, dawn) == now
 }
 
 // The days that one wait played.
@@ -52,11 +47,11 @@ pub type Wait {
 pub fn play(edit now: Season) -> Wait {
   require now.phase is :dawn
   claim plays_into(old now, now)
-  claim now.day >= (old now).day and result.days == last_played(now) + 1 - (old now).day
+  claim now.day >= (old now).day and result.days == now.last_played() + 1 - (old now).day
   claim result.days >= 1
 
   // Every dawn that it passes is calm, apart from the first, whose weather the player has seen.
-  claim every day in (old now).day + 1..last_played(now) + 1 { is_calm(now.log()[day]) }
+  claim every day in (old now).day + 1..now.last_played() + 1 { is_calm(now.log()[day]) }
 
   // It stops only when it has to.
   claim if now.phase is :dawn {
