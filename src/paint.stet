@@ -1,6 +1,8 @@
 // The colors and drawing helpers that every part of the screen shares.
 import extra/tui { Color, Frame, Run, Style }
 
+// `sixteen_colors` recognizes `night`, `red` and `wind_slab` in a finished frame by their values,
+// and restyles them. So any other color with one of those values would be restyled too.
 pub const night: Color = :rgb(16, 20, 34)
 pub const panel: Color = :rgb(30, 37, 61)
 pub const white: Color = :rgb(232, 236, 244)

@@ -1,4 +1,5 @@
-// Adapts a finished frame to a terminal with only 16 colors.
+// Adapts a finished frame to a terminal with only 16 colors. A frame doesn't say what its colors
+// stand for, so three of `paint`'s are recognized by their values.
 import extra/tui { Color, Frame, Style }
 import ./paint
 
