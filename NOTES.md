@@ -47,16 +47,11 @@ None.
 
 **The score**
 - Weekends, December 25 to January 1, and days with 20 cm of new snow are busy, and pay double.
-- Runs start open.
-- A slide on an open run is 1 strike, 2 from 60 cm deep, and 5 from 120 cm. Five end the career, and strikes never expire.
-- The verdict on February 14 goes by the share of the full income: under 60% is bankruptcy, then kept on, a fine season from 70% and a legend from 80%.
 - The verdict's targets are the same in every winter, so some winters may be unwinnable. Bankruptcy isn't losing the job (rule 5).
 - The verdict counts the charges and their slides apart from the other slides.
 - A wait's summary adds up what each evening would have said, so an open run that slid counts in neither sum. A wait that goes to the verdict has no summary.
 
 **The screen**
-- There are no saved games.
-- The handbook opens at its first page, and Enter leaves it from either.
-- Quitting asks first only once the lifts have run, and before the verdict.
+- The handbook always opens at its first page.
 - Snow never takes the red of a closed run or the green of an open one. In 16 colors it's drawn in grays.
 - A terminal smaller than 80 by 24 still plays, with some of the screen cut off.

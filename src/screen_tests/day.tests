@@ -89,3 +89,23 @@ test "the verdict adds up the days played by hand and by waiting, with the last 
     expect verdict.contains(line)
   }
 }
+
+test "the README's first morning runs as it says" {
+  var game = Game.new(12)
+  expect game.press("?\r").contains("Mon Dec 14")
+  expect not game.press("2dttt").contains("POP")
+  expect news(game.press("t")) == "POP 4 on sugar, 56 cm down. A small slide is a real risk."
+  expect game.press("c\r").contains("CLOSED POP 4")
+
+  _ = game.press("s")
+  evening = game.watch(playback.last_tick)
+  expect evening.contains("16:00")
+  expect news(evening) == "1 slide today. The runs took $16,000, and closures cost $2,000."
+
+  report = game.press("\r")
+  expect report.contains("Larch Glades at dawn") and report.contains("on an open run: 2 strikes")
+  expect report.contains("A pit here would have shown POP 3.")
+  expect game.press("\r").contains("Dec 15  2/63  pits left 3")
+  _ = game.press("qy")
+  expect game.session.has_quit()
+}
